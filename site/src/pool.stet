@@ -98,3 +98,95 @@ pub fn Pool.push(edit self, player: Player, move: Move) {
   @columns[move.column].insert(0, @supply.remove(position))
   @holds[Int(player)][move.hand] = move.column
 }
+
+// Whether every column's grip is a match for its lift.
+pub spec fn Pool.is_calm(self) -> Bool {
+  every column: Column { @lift(column) <= @grip(column) }
+}
+
+// One link in a chain of escapes, with the pool as it was just before.
+pub data Escape { column: Column, before: Pool }
+
+// Lets columns escape one at a time, the leftmost first, until the pool is calm.
+pub fn Pool.settle(edit self) -> List<Escape> {
+  claim terminates
+  claim @is_calm()
+  claim every escape in result {
+    escape.before.lift(escape.column) > escape.before.grip(escape.column)
+  }
+
+  claim if old @is_calm() { result.is_empty() and identical(self, old self) }
+
+  // A ball keeps its place unless its own column escapes.
+  claim every column: Column {
+    (any escape in result { escape.column == column })
+      or is_top_of(old @columns[column], @columns[column])
+  }
+
+  claim @supply == old @supply
+
+  var escapes = List<Escape>()
+  while @first_overloaded() is some(column) {
+    // Each escape empties a column, and no ball ever slides into an empty one.
+    decreases columns_in_use(@columns)
+
+    escapes.push(Escape { column, before: self })
+    @escape(column)
+  }
+
+  escapes
+}
+
+spec fn columns_in_use(columns: [List<Ball>]) -> Int { columns.count(balls => balls.size > 0) }
+
+spec fn is_top_of(top: [Ball], balls: [Ball]) -> Bool {
+  top.size <= balls.size and every row, ball in top { balls[row] == ball }
+}
+
+fn Pool.first_overloaded(self) -> Column? {
+  for column in 0..column_count {
+    if @lift(column) > @grip(column) { return column }
+  }
+
+  none
+}
+
+// The column throws off its hands, and its balls leave, the deepest first. The top ball always
+// shoots into the air, and so does any other that finds no shelter.
+fn Pool.escape(edit self, column: Column) {
+  proved require @lift(column) > @grip(column)
+  claim columns_in_use(@columns) < columns_in_use(old @columns)
+
+  while @columns[column].pop() is some(ball) {
+    invariant columns_in_use(@columns) - Int(@columns[column].size > 0)
+      < columns_in_use(old @columns)
+
+    if not @columns[column].is_empty() and shelter(@columns, column) is some(neighbor) {
+      @columns[neighbor].push(ball)
+    } else {
+      @flown.push(ball)
+    }
+  }
+
+  for edit hands in @holds {
+    for edit held in hands {
+      if held == column { held = none }
+    }
+  }
+}
+
+// The neighbor that a loose ball slides under. It takes the shorter one, or the left if they tie.
+fn shelter(columns: [List<Ball>], column: Column) -> Column? {
+  (left, right) = (column - 1, column + 1)
+  match (has_room_under(columns, left), has_room_under(columns, right)) {
+    (true, true) => if columns[right].size < columns[left].size { right } else { left }
+    (true, false) => left
+    (false, true) => right
+    (false, false) => none
+  }
+}
+
+// An empty column has nothing to slide under, and a full one reaches the floor.
+fn has_room_under(columns: [List<Ball>], column: Int) -> Bool {
+  columns.get(column) is some(balls) and 0 < balls.size < pool_depth
+}
