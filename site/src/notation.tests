@@ -1,4 +1,5 @@
 // A short way to write moves and pools in tests.
+import ./game { Game }
 import ./pieces { Ball, BallSize }
 import ./pool { Move, Pool }
 
@@ -16,3 +17,10 @@ pub fn spell(balls: [Ball]) -> Text {
 
 // The columns from left to right, each from the surface down, with a bar between them.
 pub fn sketch(pool: Pool) -> Text { pool.columns.map(balls => spell(balls)).join("|") }
+
+// The game after these moves, of which Coral makes the first.
+pub fn played(words: Str) -> Game {
+  var position = Game(:coral)
+  for next in moves(words) { position = position.play(next).after }
+  position
+}

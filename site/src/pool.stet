@@ -107,13 +107,14 @@ pub spec fn Pool.is_calm(self) -> Bool {
 // One link in a chain of escapes, with the pool as it was just before.
 pub data Escape { column: Column, before: Pool }
 
+pub fn Escape.lift(self) -> Int { @before.lift(@column) }
+pub fn Escape.grip(self) -> Int { @before.grip(@column) }
+
 // Lets columns escape one at a time, the leftmost first, until the pool is calm.
 pub fn Pool.settle(edit self) -> List<Escape> {
   claim terminates
   claim @is_calm()
-  claim every escape in result {
-    escape.before.lift(escape.column) > escape.before.grip(escape.column)
-  }
+  claim every escape in result { escape.lift() > escape.grip() }
 
   claim if old @is_calm() { result.is_empty() and identical(self, old self) }
 

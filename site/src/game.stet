@@ -1,0 +1,65 @@
+// Turns, rounds and who wins.
+import ./pieces { BallSize, Player, column_count, hands_each, round_count }
+import ./pool { Escape, Move, Pool }
+
+pub type Game { pub readonly pool: Pool, pub readonly mover: Player, turns_taken: Int }
+  // There's no such thing as a game in the middle of an eruption.
+  claim @pool.is_calm()
+  // The twelfth round uses up the last two balls.
+  claim @turns_taken >= 0 and @turns_taken + @pool.supply.size == 2 * round_count
+
+// A move, and all that comes of it.
+pub data Turn { before: Game, move: Move, escapes: List<Escape>, after: Game }
+
+pub fn Game.new(first: Player) -> Game { Game { pool: Pool(), mover: first, turns_taken: 0 } }
+
+pub fn Game.is_over(self) -> Bool { @turns_taken == 2 * round_count }
+
+pub fn Game.round(self) -> Int { min(@turns_taken / 2 + 1, round_count) }
+
+// This is the only way to make a move. The forecast and the opponent's search use it too, so what
+// they foresee is what happens.
+pub fn Game.play(self, move: Move) -> Turn {
+  claim fails == (@pool.refusal(@mover, move) is not none)
+  claim if @is_over() { fails }
+  claim if succeeds {
+    result.after.mover != @mover and result.after.turns_taken == @turns_taken + 1
+  }
+
+  claim if succeeds {
+    every escape in result.escapes { escape.lift() > escape.grip() }
+  }
+
+  if @pool.refusal(@mover, move) is some(reason) { fail reason }
+  var next = @pool
+  next.push(@mover, move)
+  escapes = next.settle()
+  after = Game { pool: next, mover: @mover.rival(), turns_taken: @turns_taken + 1 }
+  Turn { before: self, move, escapes, after }
+}
+
+pub fn Game.legal_moves(self) -> List<Move> {
+  var moves = List<Move>()
+  for size in BallSize.all {
+    for hand in 0..hands_each {
+      for column in 0..column_count {
+        move = Move { size, hand, column }
+        if @pool.refusal(@mover, move) is none { moves.push(move) }
+      }
+    }
+  }
+
+  moves
+}
+
+// How far ahead the player is, which is negative for one who's behind.
+pub fn Game.lead(self, player: Player) -> Int { @pool.score(player) - @pool.score(player.rival()) }
+
+// This is none for a draw, and while the game is going on.
+pub fn Game.winner(self) -> Player? {
+  claim (result == :coral) == (@is_over() and @pool.score(:coral) > @pool.score(:plum))
+  claim (result == :plum) == (@is_over() and @pool.score(:plum) > @pool.score(:coral))
+
+  if not @is_over() { return none }
+  Player.all.first_where(player => @lead(player) > 0)
+}
