@@ -37,6 +37,8 @@ pub fn Pool.new() -> Pool {
   }
 }
 
+pub fn Pool.holds_of(self, player: Player) -> [Column?] { @holds[Int(player)] }
+
 pub fn Pool.held_by(self, player: Player, hand: Hand) -> Column? { @holds[Int(player)][hand] }
 
 pub fn Pool.lift(self, column: Column) -> Int { @columns[column].sum(ball => ball.size.lift) }

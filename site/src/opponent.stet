@@ -1,0 +1,91 @@
+// The page's own player, which is a minimax search with alpha-beta pruning.
+import random
+import ./game { Game, Turn }
+import ./pieces { Player }
+import ./pool { Move }
+
+// No lead comes anywhere near this.
+const unbounded = 1000
+
+// A search weighs one candidate at each step, so that the page can draw between steps.
+pub type Search {
+  // How many pushes it looks ahead, counting the one that it's choosing.
+  foresight: Int,
+  candidates: List<Turn>,
+  weighed: Int = 0,
+  best_value: Int = -unbounded,
+  pub readonly best: Move? = none,
+}
+
+// The seed decides between moves that are equally good.
+pub fn Search.new(position: Game, foresight: Int, seed: Int) -> Search {
+  var moves = distinct_moves(position), rng = random.new(seed)
+  rng.shuffle(edit moves)
+  Search { foresight, candidates: greediest_first(position, moves) }
+}
+
+pub fn Search.is_done(self) -> Bool { @weighed == @candidates.size }
+
+pub fn Search.step(edit self) {
+  turn = @candidates.get(@weighed) else return
+  value = -outlook(turn.after, @foresight - 1, -unbounded, -@best_value)
+  if value > @best_value {
+    @best_value = value
+    @best = turn.move
+  }
+
+  @weighed += 1
+}
+
+// Every judgment is made here, and never before the whole chain of escapes has run its course.
+fn judge(position: Game, player: Player) -> Int {
+  proved require position.pool.is_calm()
+
+  position.lead(player)
+}
+
+// The lead that the mover can be sure of after so many pushes, kept within `floor` and `ceiling`.
+fn outlook(position: Game, pushes: Int, floor: Int, ceiling: Int) -> Int {
+  if pushes <= 0 or position.is_over() { return judge(position, position.mover) }
+  if pushes == 1 { return best_last_push(position, ceiling) }
+
+  var best = floor
+  for turn in greediest_first(position, distinct_moves(position)) {
+    best = max(best, -outlook(turn.after, pushes - 1, -ceiling, -best))
+    if best >= ceiling { break }
+  }
+
+  best
+}
+
+// Most of the work is here, where putting the moves in order would cost more than it saves.
+fn best_last_push(position: Game, ceiling: Int) -> Int {
+  var best = -unbounded
+  for move in distinct_moves(position) {
+    best = max(best, judge(try_out(position, move).after, position.mover))
+    if best >= ceiling { break }
+  }
+
+  best
+}
+
+// Trying the likely moves first lets the search rule out the others sooner.
+fn greediest_first(position: Game, moves: [Move]) -> List<Turn> {
+  var ranked = moves.map(move => {
+    turn = try_out(position, move)
+    (-judge(turn.after, position.mover), turn)
+  })
+
+  ranked.sort_by(entry => entry.0)
+  ranked.map(entry => entry.1)
+}
+
+// Two hands in the same place would make the same moves, so only the first of them is tried.
+fn distinct_moves(position: Game) -> List<Move> {
+  holds = position.pool.holds_of(position.mover)
+  position.legal_moves().filter(move => holds.find(holds[move.hand]) == move.hand)
+}
+
+fn try_out(position: Game, move: Move) -> Turn {
+  position.play(move) catch _ { panic("the search only tries legal moves") }
+}

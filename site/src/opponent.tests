@@ -1,0 +1,74 @@
+import ./notation { played }
+
+fn choose(position: Game, foresight: Int, seed: Int = 0) -> Move? {
+  var search = Search(position, foresight, seed)
+  while not search.is_done() { search.step() }
+  search.best
+}
+
+fn chosen_turn(position: Game, foresight: Int, seed: Int = 0) -> Turn {
+  position.play(choose(position, foresight, seed: seed) else panic("it found no move"))
+}
+
+fn after_picks(picks: [u8]) -> Game {
+  var position = Game(:coral)
+  for pick in picks {
+    legal = position.legal_moves()
+    position = position.play(legal[pick % legal.size]).after
+  }
+
+  position
+}
+
+// Plain minimax, which tries every move and prunes nothing.
+fn slow_outlook(position: Game, pushes: Int) -> Int {
+  if pushes == 0 or position.is_over() { return position.lead(position.mover) }
+  values =
+    position.legal_moves().map(move => -slow_outlook(try_out(position, move).after, pushes - 1))
+  values.max() else panic("there was no move")
+}
+
+fn expect_best_move(position: Game, foresight: Int) {
+  turn = chosen_turn(position, foresight)
+  expect -slow_outlook(turn.after, foresight - 1) == slow_outlook(position, foresight)
+}
+
+type TurnCount = Int where 0 <= it < 24
+
+test "its move is as good as plain minimax's" (picks: [u8; 24], turns: TurnCount) {
+  expect_best_move(after_picks(picks[..turns]), 1 + turns % 2)
+}
+
+test "it's as good when it looks three or four pushes ahead" {
+  set_time_limit(120s)
+  var rng = random.new(7)
+  for turns in [6, 11, 16, 19, 22] { expect_best_move(after_picks(rng.bytes(turns)), 3) }
+  for turns in [19, 20, 21] { expect_best_move(after_picks(rng.bytes(turns)), 4) }
+}
+
+test "it gives up a column when the end of the chain costs its rival more" {
+  // Coral's last hand on column 1 holds down two balls. Next to them, one hand holds three of
+  // Plum's.
+  position = played("1a1 2a2 1b1 2b2 2a7 1c2 2c7 1a4 2a6 1b5")
+  turn = chosen_turn(position, 1, seed: each(0..5))
+  expect turn.escapes.map(escape => escape.column) == [0, 1]
+  expect position.lead(:coral) == -1 and turn.after.lead(:coral) == 5
+}
+
+test "it has no move once the game is over" { expect choose(after_picks([0; 24]), 2) is none }
+
+test "looking further ahead wins most games" {
+  set_time_limit(120s)
+  var wins = 0
+  for seed in 0..6 {
+    var position = Game(Player.all[seed % 2])
+    while not position.is_over() {
+      position =
+        chosen_turn(position, if position.mover == :plum { 3 } else { 1 }, seed: seed).after
+    }
+
+    if position.winner() == :plum { wins += 1 }
+  }
+
+  expect wins >= 4
+}
