@@ -10,6 +10,22 @@
   --paper: #fffdf7;
 }
 
+.coral {
+  --color: #ff5d4d;
+  --strong: #dc3c30;
+  --shade: #a82a26;
+  --tint: #ffe9e3;
+  --stripes: repeating-conic-gradient(from 30deg, var(--paper) 0 30deg, var(--color) 0 90deg);
+}
+
+.plum {
+  --color: #8a4fd8;
+  --strong: #7a3fca;
+  --shade: #48228a;
+  --tint: #f0e7fd;
+  --stripes: linear-gradient(60deg, var(--color) 22%, #ffe066 0 33%, var(--color) 0 67%, #ffe066 0 78%, var(--color) 0);
+}
+
 main {
   display: flex;
   flex-direction: column;
@@ -23,7 +39,11 @@ main {
 }
 
 .top {
-  padding: 0.5rem 1rem;
+  display: grid;
+  grid-template: "title tools" auto "scores scores" auto / 1fr auto;
+  align-items: center;
+  gap: 0.15rem 0.5rem;
+  padding: 0.4rem clamp(0.6rem, 1.5vw, 1.25rem);
   background: var(--paper);
 }
 
@@ -32,6 +52,32 @@ h1 {
   font-weight: 800;
   white-space: nowrap;
 }
+
+/* The last word is being held under. */
+h1 span {
+  display: inline-block;
+  padding: 0 0.3em;
+  border-radius: 0.15em 0.15em 0.5em 0.5em;
+  color: white;
+  background: linear-gradient(#1ba3cf, #1068ab);
+  transform: translateY(0.2em) rotate(3deg);
+}
+
+.panel {
+  display: grid;
+  align-content: start;
+  gap: 0.5em 0.8em;
+  width: min(100% - 1.2rem, 36rem);
+  margin: 0.6rem auto;
+  padding: 0.8em;
+  border-radius: 1.1em;
+  background: var(--paper);
+  box-shadow: 0 3px 0 rgb(150 95 40 / 0.25);
+  font-size: clamp(0.85rem, 16 * var(--unit), 1.4rem);
+  line-height: 1.35;
+}
+
+.panel h2 { color: var(--shade); font-size: 1.05em; font-weight: 800; }
 
 .poolside { position: relative; }
 
@@ -58,6 +104,17 @@ canvas {
 /* On a wide screen the picture fills the window, and the panels stand on each side of the pool. */
 @media (min-width: 46rem) and (min-aspect-ratio: 5 / 4) {
   main { --unit: min((100vw - 2 * clamp(11.5rem, 21vw, 30rem)) / 720, max(100dvh - var(--top-height), 19rem) / 680); }
-  .top { height: var(--top-height); }
+  .top { grid-template: "title scores tools" auto / 1fr auto 1fr; height: var(--top-height); }
+
+  .panel {
+    --beside-pool: calc(50% + 360 * var(--unit) + 1em);
+    position: absolute;
+    top: calc(100% - 380 * var(--unit));
+    width: min(50% - 360 * var(--unit) - 2em, 20em);
+    max-height: calc(368 * var(--unit));
+    margin: 0;
+    overflow-y: auto;
+  }
+
   .stage { height: max(100dvh - var(--top-height), 19rem); }
 }

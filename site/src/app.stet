@@ -1,9 +1,18 @@
 // Hold It Under, a poolside duel with too few hands.
 import ./stage { Stage }
+import ./views/columns { Columns }
+import ./views/picker { Picker }
+import ./views/scoreboard { Scoreboard }
 
 view Page() {
-  <main>
-    <header class="top"><h1>"Hold It Under"</h1></header>
-    <div class="poolside"><Stage></Stage></div>
+  <main class="light">
+    <header class="top">
+      <h1>"Hold It " <span>"Under"</span></h1>
+      <Scoreboard/>
+    </header>
+    <div class="poolside">
+      <Stage><Columns/></Stage>
+      <Picker/>
+    </div>
   </main>
 }

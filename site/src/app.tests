@@ -1,12 +1,34 @@
-import test_tabs { css, open_tab, wait }
+import test_tabs { css }
+import ./driving { accounts, gauges, open_for_two, painted, push, scores }
 
 with test_tabs
 
-test "the water gets darker toward the floor" {
-  tab = open_tab("/")
-  wait(100ms)
-  box = tab.bounding_box(css("canvas"))
-  shallow = tab.color_at(css("canvas"), box.width / 2.0, box.height * 0.5)
-  deep = tab.color_at(css("canvas"), box.width / 2.0, box.height * 0.85)
-  expect shallow.b > shallow.r and deep.b > deep.r and deep.g < shallow.g
+test "a push sinks the column, in the picture, the gauge and the scores" {
+  tab = open_for_two()
+  expect scores(tab) == ["0", "0"]
+  push(tab, "3a2 1a2 2b2")
+  expect painted(tab, 2) == [:coral, :plum, :coral] and painted(tab, 3) == []
+  expect gauges(tab)[..3] == ["0 / 0", "6 / 15", "0 / 0"]
+  expect scores(tab) == ["4", "2"]
+  expect tab.texts(css(".round b")) == ["2"]
+  expect tab.texts(css(".choice small")) == ["4 left", "4 left", "3 left", "on 2", "free", "free"]
+}
+
+test "every ball is accounted for after an eruption" {
+  tab = open_for_two()
+  push(tab, "1a1 1a2 2b1 1b7 1a5 1c7 1b5")
+  expect painted(tab, 1) == [] and painted(tab, 2) == [:plum, :coral]
+  expect accounts(tab) == ["8 left · 3 under · 1 flown", "9 left · 3 under · 0 flown"]
+}
+
+test "a hand can't push into the column that it holds" {
+  tab = open_for_two()
+  push(tab, "1a1 1a7 1a1")
+  expect scores(tab) == ["1", "1"]
+}
+
+test "once a size runs out, another is picked" {
+  tab = open_for_two()
+  push(tab, "3a1 3a7 3b2 3b6 3c3 3c5")
+  expect tab.is_disabled("Large ball") and tab.attribute("Small ball", "aria-pressed") == "true"
 }

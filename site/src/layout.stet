@@ -23,3 +23,6 @@ pub fn cell(column: Int, row: Int) -> Point { Point(column_x(column), row_y(row)
 
 // How much of the picture a canvas shows. A larger one gets more sky and more garden.
 pub data Extent { half_width: F64, top: F64 }
+
+// The chairs stand beside the pool if there's room, and otherwise behind it.
+pub fn Extent.seat_x(self) -> F64 { (@half_width - 92.0).clamp(268.0, 440.0) }

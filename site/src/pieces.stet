@@ -9,6 +9,10 @@ pub const grip_of_hand = 5
 pub type Column = Int where 0 <= it < column_count
 pub type Hand = Int where 0 <= it < hands_each
 
+pub const all_hands: [Hand; hands_each] = [0, 1, 2]
+
+pub fn letter_of(hand: Hand) -> Str { ["A", "B", "C"][hand] }
+
 pub table Player | label: Str {
   coral          | "Coral"
   plum           | "Plum"

@@ -1,9 +1,12 @@
 // The canvas, and the loop that paints it.
 import browser
+import ./art/balls
 import ./art/brush { Pen }
 import ./art/garden
 import ./art/water
 import ./layout { Extent, bottom_y, columns_width }
+import ./scene
+import ./session
 
 pub view Stage(children: view()) {
   <div class="stage">
@@ -19,6 +22,10 @@ fn animate(canvas: HTMLCanvasElement) {
     extent = fit(canvas, pen) else continue
     garden.draw(pen, extent, time)
     water.draw_basin(pen, time)
+    for pose in scene.at_rest(session.position.pool, extent.seat_x()).balls {
+      balls.draw(pen, pose)
+    }
+
     water.draw_surface(pen, time)
   }
 }

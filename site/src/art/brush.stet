@@ -2,6 +2,7 @@
 import browser
 import math { tau }
 import ../layout { Point }
+import ../pieces { Player }
 
 pub type Pen = CanvasRenderingContext2D
 
@@ -63,3 +64,13 @@ pub fn use_fade(pen: Pen, top: F64, top_color: Str, bottom: F64, bottom_color: S
 pub fn scatter(seed: Int) -> F64 { fraction((F64(seed) * 12.9898).sin() * 43758.5453) }
 
 pub fn fraction(number: F64) -> F64 { number - number.floor() }
+
+pub table color_of(player: Player) -> Str {
+  :coral => "#ff5d4d"
+  :plum  => "#8a4fd8"
+}
+
+pub table shade_of(player: Player) -> Str {
+  :coral => "#a82a26"
+  :plum  => "#48228a"
+}

@@ -22,6 +22,8 @@ pub fn draw_basin(pen: Pen, time: F64) {
   bubbles(pen, time)
   pen.restore()
   depth_marks(pen)
+  label(pen, "lift /", Point(23.0 - wall_x, floor_y + 39.0), 13.0, "#b9cbdc")
+  label(pen, "grip", Point(23.0 - wall_x, floor_y + 55.0), 13.0, "#b9cbdc")
 }
 
 // This goes in front of the balls and the fingers, so that they look wet.

@@ -1,0 +1,48 @@
+// Steps and questions that the page tests share.
+import test_tabs { BrowserTab, css, open_tab, wait }
+import ./notation { moves }
+import ./pieces { Player, letter_of }
+
+// A page on which two people take turns.
+pub fn open_for_two() -> BrowserTab {
+  tab = open_tab("/")
+  tab.set_frame_rate(2)
+  tab
+}
+
+// Makes each move by its three buttons, and waits for it to play out.
+pub fn push(tab: BrowserTab, words: Str) {
+  for move in moves(words) {
+    tab.click("{move.size.label} ball")
+    tab.click("Hand {letter_of(move.hand)}")
+    tab.click("Column {move.column + 1}")
+    wait(1s)
+  }
+}
+
+pub fn scores(tab: BrowserTab) -> List<Text> { tab.texts(css(".points")) }
+pub fn accounts(tab: BrowserTab) -> List<Text> { tab.texts(css(".account")) }
+pub fn gauges(tab: BrowserTab) -> List<Text> { tab.texts(css(".figures")) }
+
+// Whose balls the canvas shows in a column, from the surface down, going by their colors.
+pub fn painted(tab: BrowserTab, column: Int) -> List<Player> {
+  canvas = tab.bounding_box(css("canvas"))
+  button = tab.bounding_box("Column {column}")
+  unit = button.width / 88.0
+  [0.0, 1.0, 2.0, 3.0, 4.0].filter_map(row => {
+    y = canvas.height - (363.0 - 62.0 * row) * unit
+    owner_around(tab, button.x - canvas.x + 44.0 * unit, y, 17.0 * unit)
+  })
+}
+
+// It takes several samples, since any one may fall on a stripe.
+fn owner_around(tab: BrowserTab, x: F64, y: F64, radius: F64) -> Player? {
+  for angle in [0.0, 0.7, 1.4, 2.1, 2.8] {
+    color = tab.color_at(css("canvas"), x + radius * angle.cos(), y + radius * angle.sin())
+    if color.r > color.g + 30 and color.g < 130 {
+      return if color.r > color.b { :coral } else { :plum }
+    }
+  }
+
+  none
+}

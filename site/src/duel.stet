@@ -1,0 +1,28 @@
+// A game together with the turns that led to it.
+import ./game { Game, Turn }
+import ./pieces { Column, Hand, Player, all_hands }
+import ./pool { Move }
+
+pub type Duel { pub readonly position: Game, pub readonly turns: List<Turn> }
+
+pub fn Duel.new(first: Player) -> Duel { Duel { position: Game(first), turns: [] } }
+
+pub fn Duel.play(edit self, move: Move) -> Turn {
+  turn = @position.play(move)
+  @position = turn.after
+  @turns.push(turn)
+  turn
+}
+
+// The hand to push with when the mover hasn't picked one. That's a free hand, or else the one that
+// has held on longest, leaving out any that's holding the column itself.
+pub fn Duel.spare_hand(self, column: Column?) -> Hand {
+  holds = @position.pool.holds_of(@position.mover)
+  able = all_hands.filter(hand => column is none or holds[hand] != column)
+  able.min_by(hand => if holds[hand] is none { -1 } else { @last_use(hand) }) else 0
+}
+
+fn Duel.last_use(self, hand: Hand) -> Int {
+  @turns.find_last_where(turn => turn.before.mover == @position.mover and turn.move.hand == hand)
+    else -1
+}

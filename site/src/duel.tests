@@ -1,0 +1,16 @@
+import ./notation { moves }
+
+fn duel_of(words: Str) -> Duel {
+  var duel = Duel(:coral)
+  for move in moves(words) { _ = duel.play(move) }
+  duel
+}
+
+test "the spare hand is a free one, or else the one that has held on longest" {
+  expect duel_of("1a1 1a7").spare_hand(3) == 1
+  expect duel_of("1c1 1a7 1a2 1b7 1b3 1c7").spare_hand(3) == 2
+}
+
+test "the spare hand isn't one that's holding the column" {
+  expect duel_of("1c1 1a7 1b2 1b7 1a3 1c7").spare_hand(0) == 1
+}

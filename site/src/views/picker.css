@@ -1,0 +1,46 @@
+.picker {
+  grid-template: auto auto / 1fr 1fr;
+  grid-auto-flow: column;
+}
+
+.choices { display: grid; grid-template-columns: repeat(3, minmax(0, 1fr)); gap: 0.3em; }
+
+.choice {
+  display: grid;
+  grid-template: 2.9em auto / 100%;
+  place-items: center;
+  gap: 0;
+  padding: 0.3em 0;
+  border: 2px solid #ecdfc8;
+  border-radius: 0.8em;
+  font-size: 1em;
+  white-space: nowrap;
+  cursor: pointer;
+}
+
+.choice small { color: inherit; font-size: 0.85em; }
+.choice:enabled:hover { border-color: var(--color); }
+.choice:enabled[aria-pressed="true"] { border-color: var(--strong); background: var(--tint); }
+.choice:disabled { opacity: 0.45; cursor: default; }
+
+.ball {
+  display: grid;
+  place-items: center;
+  aspect-ratio: 1;
+  border: 2px solid var(--shade);
+  border-radius: 50%;
+  background: radial-gradient(circle, var(--paper) 0.58em, transparent 0.62em), var(--stripes);
+  font-weight: 800;
+  line-height: 1;
+}
+
+.lift-1 { width: 2em; }
+.lift-2 { width: 2.35em; }
+.lift-3 { width: 2.7em; }
+
+.hand { display: flex; align-items: center; color: var(--shade); font-size: 1.15em; font-weight: 800; }
+.hand :global(svg) { width: 1.35em; height: 1.35em; }
+
+@media (min-width: 46rem) and (min-aspect-ratio: 5 / 4) {
+  .picker { right: var(--beside-pool); grid-template: none / 100%; grid-auto-flow: row; }
+}

@@ -1,0 +1,52 @@
+// The choice of a ball and a hand.
+import icons { Icon }
+import ../aim
+import ../pieces { BallSize, Hand, all_hands, letter_of }
+import ../session
+
+pub view Picker() {
+  <section class="panel picker {session.position.mover.name}" aria-label="Ball and hand">
+    <h2>"Pick a ball"</h2>
+    <div class="choices">
+      for size in BallSize.all { <BallButton size={size}/> }
+    </div>
+    <h2>"Pick a hand"</h2>
+    <div class="choices">
+      for hand in all_hands { <HandButton hand={hand}/> }
+    </div>
+  </section>
+}
+
+view BallButton(size: BallSize) {
+  live stock = session.position.pool.stock(session.position.mover, size)
+
+  <button
+    class="plain choice"
+    aria-label="{size.label} ball"
+    aria-description="Lift {size.lift}, {@stock} left"
+    aria-pressed={aim.size == size}
+    disabled={@stock == 0}
+    on.click={aim.pick_size(size)}
+  >
+    <span class="ball lift-{size.lift}">"{size.lift}"</span>
+    <small>"{@stock} left"</small>
+  </button>
+}
+
+view HandButton(hand: Hand) {
+  live held = session.position.pool.held_by(session.position.mover, hand)
+  live whereabouts = if @held is some(column) { "on {column + 1}" } else { "free" }
+
+  <button
+    class="plain choice"
+    aria-label="Hand {letter_of(hand)}"
+    aria-description={@whereabouts}
+    aria-pressed={aim.hand == hand}
+    on.click={aim.pick_hand(hand)}
+  >
+    <span class="hand">
+      <Icon name={if @held is none { icons.hand } else { icons.hand_grab }}/>{letter_of(hand)}
+    </span>
+    <small>{@whereabouts}</small>
+  </button>
+}
