@@ -77,6 +77,7 @@ h1 span {
   line-height: 1.35;
 }
 
+.panel :is(h2, p) { margin: 0; }
 .panel h2 { color: var(--shade); font-size: 1.05em; font-weight: 800; }
 
 .poolside { position: relative; }

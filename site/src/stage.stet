@@ -1,11 +1,14 @@
 // The canvas, and the loop that paints it.
 import browser
+import ./art/arms
 import ./art/balls
+import ./art/bathers
 import ./art/brush { Pen }
 import ./art/garden
 import ./art/water
 import ./layout { Extent, bottom_y, columns_width }
-import ./scene
+import ./pieces { Player }
+import ./scene { Scene }
 import ./session
 
 pub view Stage(children: view()) {
@@ -20,14 +23,19 @@ fn animate(canvas: HTMLCanvasElement) {
   loop {
     time = await Window.next_frame() / 1000.0
     extent = fit(canvas, pen) else continue
-    garden.draw(pen, extent, time)
-    water.draw_basin(pen, time)
-    for pose in scene.at_rest(session.position.pool, extent.seat_x()).balls {
-      balls.draw(pen, pose)
-    }
-
-    water.draw_surface(pen, time)
+    paint(pen, extent, scene.at_rest(session.position.pool, extent.seat_x()), time)
   }
+}
+
+fn paint(pen: Pen, extent: Extent, picture: Scene, time: F64) {
+  garden.draw(pen, extent, time)
+  for player in Player.all { bathers.draw_chair(pen, picture, player) }
+  water.draw_basin(pen, time)
+  for pose in picture.balls.sorted_by(pose => pose.scale > 0.6) { balls.draw(pen, pose) }
+  water.draw_surface(pen, time)
+  for pose in picture.hands { arms.draw_arm(pen, picture, pose, time) }
+  for player in Player.all { bathers.draw(pen, picture, player, :calm, time) }
+  for pose in picture.hands { arms.draw_glove(pen, pose) }
 }
 
 // Matches the canvas to the screen's pixels, and lines the picture up with the columns' buttons.

@@ -4,7 +4,7 @@ import math { tau }
 import ../layout { Point, row_height }
 import ../pieces { Ball }
 import ../scene { BallPose, radius }
-import ./brush { Pen, color_of, disc, fill, ink, label, shade_of, stroke, white }
+import ./brush { Pen, color_of, disc, fill, ink, label, shade_of, stroke, trim_of, white }
 
 pub fn draw(pen: Pen, pose: BallPose) {
   size = radius(pose.ball)
@@ -32,7 +32,7 @@ fn stripes(pen: Pen, ball: Ball, spin: F64) {
     :plum => trace_crescents(pen, radius(ball))
   }
 
-  fill(pen, if ball.owner == :coral { white } else { "#ffe066" })
+  fill(pen, trim_of(ball.owner))
   pen.restore()
 }
 

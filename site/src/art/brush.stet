@@ -70,6 +70,11 @@ pub table color_of(player: Player) -> Str {
   :plum  => "#8a4fd8"
 }
 
+pub table trim_of(player: Player) -> Str {
+  :coral => white
+  :plum  => "#ffe066"
+}
+
 pub table shade_of(player: Player) -> Str {
   :coral => "#a82a26"
   :plum  => "#48228a"
