@@ -23,6 +23,7 @@ pub fn pick_size(wanted: BallSize) { @picked_size = wanted }
 pub fn pick_hand(wanted: Hand) { @picked_hand = wanted }
 
 pub fn push_into(target: Column) {
+  if not session.can_move { return }
   @column = target
   move = Move { size: @size, hand: @hand, column: target }
   if session.position.pool.refusal(session.position.mover, move) is not none { return }

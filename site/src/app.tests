@@ -1,4 +1,4 @@
-import test_tabs { css }
+import test_tabs { css, wait }
 import ./driving { accounts, gauges, open_for_two, painted, push, scores }
 
 with test_tabs
@@ -31,4 +31,24 @@ test "once a size runs out, another is picked" {
   tab = open_for_two()
   push(tab, "3a1 3a7 3b2 3b6 3c3 3c5")
   expect tab.is_disabled("Large ball") and tab.attribute("Small ball", "aria-pressed") == "true"
+}
+
+test "a chain plays out one escape at a time, and takes no move meanwhile" {
+  tab = open_for_two()
+  push(tab, "3a3 3a2 1b3 1b1 1a7 1c5")
+  tab.click("Hand B")
+  tab.click("Column 7")
+  expect gauges(tab)[..3] == ["1 / 5", "3 / 5", "4 / 0"]
+  wait(1500ms)
+  expect gauges(tab)[..3] == ["1 / 5", "6 / 5", "0 / 0"]
+  tab.click("Column 4")
+  wait(3s)
+  expect gauges(tab) == ["4 / 5", "0 / 0", "0 / 0", "0 / 0", "1 / 5", "0 / 0", "2 / 10"]
+}
+
+test "a double click pushes one ball" {
+  tab = open_for_two()
+  tab.double_click("Column 4")
+  wait(2s)
+  expect scores(tab) == ["1", "0"]
 }

@@ -1,5 +1,5 @@
 // Steps and questions that the page tests share.
-import test_tabs { BrowserTab, css, open_tab, wait }
+import test_tabs { BrowserTab, becomes_true, css, open_tab, wait }
 import ./notation { moves }
 import ./pieces { Player, letter_of }
 
@@ -16,8 +16,12 @@ pub fn push(tab: BrowserTab, words: Str) {
     tab.click("{move.size.label} ball")
     tab.click("Hand {letter_of(move.hand)}")
     tab.click("Column {move.column + 1}")
-    wait(1s)
+    wait_for_calm(tab)
   }
+}
+
+pub fn wait_for_calm(tab: BrowserTab) {
+  expect becomes_true(30s, () => tab.attribute(css(".stage"), "aria-busy") == "false")
 }
 
 pub fn scores(tab: BrowserTab) -> List<Text> { tab.texts(css(".points")) }
@@ -26,6 +30,7 @@ pub fn gauges(tab: BrowserTab) -> List<Text> { tab.texts(css(".figures")) }
 
 // Whose balls the canvas shows in a column, from the surface down, going by their colors.
 pub fn painted(tab: BrowserTab, column: Int) -> List<Player> {
+  wait(1s)
   canvas = tab.bounding_box(css("canvas"))
   button = tab.bounding_box("Column {column}")
   unit = button.width / 88.0

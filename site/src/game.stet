@@ -11,6 +11,11 @@ pub type Game { pub readonly pool: Pool, pub readonly mover: Player, turns_taken
 // A move, and all that comes of it.
 pub data Turn { before: Game, move: Move, escapes: List<Escape>, after: Game }
 
+// The pool once the ball is in, and so many columns have escaped.
+pub fn Turn.pool_after(self, escaped: Size) -> Pool {
+  @escapes.get(escaped)?.before else @after.pool
+}
+
 pub fn Game.new(first: Player) -> Game { Game { pool: Pool(), mover: first, turns_taken: 0 } }
 
 pub fn Game.is_over(self) -> Bool { @turns_taken == 2 * round_count }

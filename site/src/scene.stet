@@ -18,8 +18,24 @@ pub fn place_of(pool: Pool, ball: Ball) -> Place {
 // `squeeze` runs from 0 for a round ball to 1 for a ball that's pressed into a column.
 pub data BallPose { ball: Ball, at: Point, scale: F64 = 1.0, squeeze: F64 = 0.0, spin: F64 = 0.0 }
 
+pub fn BallPose.is_near(self) -> Bool { @scale > 0.5 }
+
+pub fn BallPose.toward(self, goal: BallPose, share: F64) -> BallPose {
+  BallPose {
+    ball: @ball,
+    at: @at.toward(goal.at, share),
+    scale: mix(@scale, goal.scale, share),
+    squeeze: mix(@squeeze, goal.squeeze, share),
+    spin: mix(@spin, goal.spin, share),
+  }
+}
+
 // At an angle of 0 the fingers point down.
 pub data HandPose { owner: Player, hand: Hand, at: Point, angle: F64 = 0.0 }
+
+pub fn HandPose.toward(self, goal: HandPose, share: F64) -> HandPose {
+  HandPose { ..self, at: @at.toward(goal.at, share), angle: mix(@angle, goal.angle, share) }
+}
 
 pub data Scene {
   // How far the chairs are from the middle.
@@ -30,6 +46,17 @@ pub data Scene {
   // What the bathers are looking at.
   focus: Point = Point {},
 }
+
+pub fn Scene.toward(self, goal: Scene, share: F64) -> Scene {
+  Scene {
+    seat_x: goal.seat_x,
+    balls: List.filled_by(@balls.size, index => @balls[index].toward(goal.balls[index], share)),
+    hands: List.filled_by(@hands.size, index => @hands[index].toward(goal.hands[index], share)),
+    focus: @focus.toward(goal.focus, share),
+  }
+}
+
+fn mix(from: F64, to: F64, share: F64) -> F64 { from + (to - from) * share }
 
 pub const seat_y = -126.0
 

@@ -2,17 +2,19 @@
 import browser
 import ./art/arms
 import ./art/balls
-import ./art/bathers
+import ./art/bathers { Mood }
 import ./art/brush { Pen }
 import ./art/garden
+import ./art/spray
 import ./art/water
 import ./layout { Extent, bottom_y, columns_width }
+import ./motion
 import ./pieces { Player }
 import ./scene { Scene }
-import ./session
+import ./session { Playback }
 
 pub view Stage(children: view()) {
-  <div class="stage">
+  <div class="stage" aria-busy={not session.can_move and not session.position.is_over()}>
     <canvas role="img" aria-label="The pool" on.mount={await animate(element)}></canvas>
     <div id="columns">children()</div>
   </div>
@@ -20,10 +22,44 @@ pub view Stage(children: view()) {
 
 fn animate(canvas: HTMLCanvasElement) {
   pen = canvas.get_context("2d") else return
+  var last_time = 0.0
+  var last_picture: Scene? = none
   loop {
     time = await Window.next_frame() / 1000.0
     extent = fit(canvas, pen) else continue
-    paint(pen, extent, scene.at_rest(session.position.pool, extent.seat_x()), time)
+
+    // The picture chases its goal, which smooths over any jump, such as to a new game.
+    goal = goal_picture(extent.seat_x())
+    eagerness = if session.playback is none { 11.0 } else { 24.0 }
+    share = if wants_stillness() { 1.0 } else { 1.0 - (eagerness * (last_time - time)).exp() }
+    picture = (last_picture else goal).toward(goal, share)
+    paint(pen, extent, picture, if wants_stillness() { 0.0 } else { time })
+    last_picture = picture
+    last_time = time
+  }
+}
+
+fn wants_stillness() -> Bool { Window.matches_media("(prefers-reduced-motion: reduce)") }
+
+fn progress_of(playback: Playback) -> F64 {
+  if wants_stillness() { 1.0 } else { playback.progress() }
+}
+
+fn goal_picture(seat_x: F64) -> Scene {
+  if session.playback is some(playback) {
+    return motion.during(playback.turn, playback.beat, progress_of(playback), seat_x)
+  }
+
+  scene.at_rest(session.shown_pool, seat_x)
+}
+
+fn mood_of(player: Player) -> Mood {
+  playback = session.playback else return :calm
+  beat = playback.beat
+  match beat.kind {
+    :push => :calm
+    :strain => :worried
+    :burst => if beat.to.score(player) < beat.from.score(player) { :glum } else { :delighted }
   }
 }
 
@@ -31,11 +67,13 @@ fn paint(pen: Pen, extent: Extent, picture: Scene, time: F64) {
   garden.draw(pen, extent, time)
   for player in Player.all { bathers.draw_chair(pen, picture, player) }
   water.draw_basin(pen, time)
-  for pose in picture.balls.sorted_by(pose => pose.scale > 0.6) { balls.draw(pen, pose) }
-  water.draw_surface(pen, time)
+  for pose in picture.balls.filter(pose => not pose.is_near()) { balls.draw(pen, pose) }
   for pose in picture.hands { arms.draw_arm(pen, picture, pose, time) }
-  for player in Player.all { bathers.draw(pen, picture, player, :calm, time) }
+  for player in Player.all { bathers.draw(pen, picture, player, mood_of(player), time) }
+  for pose in picture.balls.filter(pose => pose.is_near()) { balls.draw(pen, pose) }
+  water.draw_surface(pen, time)
   for pose in picture.hands { arms.draw_glove(pen, pose) }
+  if session.playback is some(playback) { spray.draw(pen, playback.beat, progress_of(playback)) }
 }
 
 // Matches the canvas to the screen's pixels, and lines the picture up with the columns' buttons.

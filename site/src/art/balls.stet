@@ -19,7 +19,7 @@ pub fn draw(pen: Pen, pose: BallPose) {
   gloss(pen, size)
   stroke(pen, 2.5, shade_of(pose.ball.owner))
   disc(pen, Point {}, 12.5, white)
-  if pose.scale > 0.6 { label(pen, "{pose.ball.size.lift}", Point {}, 19.0, ink) }
+  if pose.is_near() { label(pen, "{pose.ball.size.lift}", Point {}, 19.0, ink) }
   pen.restore()
 }
 

@@ -15,7 +15,7 @@ view ColumnButton(column: Column) {
     on.click={aim.push_into(column)}
   >
     <span class="name">"{column + 1}"</span>
-    <Gauge lift={session.position.pool.lift(column)} grip={session.position.pool.grip(column)}/>
+    <Gauge lift={session.shown_pool.lift(column)} grip={session.shown_pool.grip(column)}/>
   </button>
 }
 

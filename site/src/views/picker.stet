@@ -18,7 +18,7 @@ pub view Picker() {
 }
 
 view BallButton(size: BallSize) {
-  live stock = session.position.pool.stock(session.position.mover, size)
+  live stock = session.shown_pool.stock(session.position.mover, size)
 
   <button
     class="plain choice"
@@ -34,14 +34,14 @@ view BallButton(size: BallSize) {
 }
 
 view HandButton(hand: Hand) {
-  live held = session.position.pool.held_by(session.position.mover, hand)
+  live held = session.shown_pool.held_by(session.position.mover, hand)
   live whereabouts = if @held is some(column) { "on {column + 1}" } else { "free" }
 
   <button
     class="plain choice"
     aria-label="Hand {letter_of(hand)}"
     aria-description={@whereabouts}
-    aria-pressed={aim.hand == hand}
+    aria-pressed={session.can_move and aim.hand == hand}
     on.click={aim.pick_hand(hand)}
   >
     <span class="hand">

@@ -11,7 +11,7 @@ pub view Scoreboard() {
 }
 
 view Score(player: Player) {
-  live pool = session.position.pool
+  live pool = session.shown_pool
   live waiting = @pool.supply.count(ball => ball.owner == player)
   live under = @pool.columns.sum(balls => balls.count(ball => ball.owner == player))
   live flown = @pool.flown.count(ball => ball.owner == player)

@@ -1,0 +1,25 @@
+// A turn is shown as a series of beats: the push, and then a strain and a burst for each escape.
+import ./game { Turn }
+import ./pieces { Column }
+import ./pool { Pool }
+
+pub table BeatKind | length: Duration {
+  push             | 700ms
+  strain           | 500ms
+  burst            | 1200ms
+}
+
+pub data Beat { kind: BeatKind, column: Column, from: Pool, to: Pool }
+
+pub fn beats_of(turn: Turn) -> List<Beat> {
+  var beats: List<Beat> = [
+    Beat { kind: :push, column: turn.move.column, from: turn.before.pool, to: turn.pool_after(0) },
+  ]
+  for index, escape in turn.escapes {
+    (column, from) = (escape.column, escape.before)
+    beats.push(Beat { kind: :strain, column, from, to: from })
+    beats.push(Beat { kind: :burst, column, from, to: turn.pool_after(index + 1) })
+  }
+
+  beats
+}

@@ -1,0 +1,111 @@
+// How the balls and hands move during a beat. `progress` runs from 0 to 1.
+import math { pi, tau }
+import ./beats { Beat }
+import ./game { Turn }
+import ./layout { Point, cell, row_height }
+import ./scene { BallPose, Scene, at_rest, place_of }
+
+// How far above its place in the water a ball waits to be pushed.
+const poise_height = 92.0
+
+pub fn during(turn: Turn, beat: Beat, progress: F64, seat_x: F64) -> Scene {
+  match beat.kind {
+    :push => {
+      height = poise_height * (1.0 - ease(phase(progress, 0.25, 0.7)))
+      lowering(turn, height, min(height, row_height), seat_x)
+    }
+    :strain => straining(beat, progress, seat_x)
+    :burst => bursting(beat, progress, seat_x)
+  }
+}
+
+// The finished push, with the new ball and its hand drawn back up by `height`, and the rest of the
+// column by `column_height`.
+fn lowering(turn: Turn, height: F64, column_height: F64, seat_x: F64) -> Scene {
+  pushed = turn.pool_after(0)
+  var picture = at_rest(pushed, seat_x)
+  for edit pose in picture.balls {
+    row = pushed.columns[turn.move.column].find(pose.ball) else continue
+    pose.at.y -= if row == 0 { height } else { column_height }
+    if row == 0 { pose.squeeze = 1.0 - height / poise_height }
+  }
+
+  for edit pose in picture.hands {
+    if pose.owner == turn.before.mover and pose.hand == turn.move.hand { pose.at.y -= height }
+  }
+
+  picture.focus = cell(turn.move.column, 0) - Point(0.0, height)
+  picture
+}
+
+fn straining(beat: Beat, progress: F64, seat_x: F64) -> Scene {
+  var picture = at_rest(beat.from, seat_x)
+  force = 9.0 * (progress * pi).sin()
+  for edit pose in picture.balls {
+    row = beat.from.columns[beat.column].find(pose.ball) else continue
+    pose.at += Point((progress * 26.0 + 2.0 * F64(row)).sin(), -0.8) * force
+  }
+
+  for edit pose in picture.hands {
+    if beat.from.held_by(pose.owner, pose.hand) == beat.column {
+      pose.at += Point(0.7 * (progress * 26.0).sin(), -0.8) * force
+    }
+  }
+
+  picture.focus = cell(beat.column, 1)
+  picture
+}
+
+fn bursting(beat: Beat, progress: F64, seat_x: F64) -> Scene {
+  start = at_rest(beat.from, seat_x)
+  var picture = at_rest(beat.to, seat_x)
+  for index, from in start.balls {
+    row = beat.from.columns[beat.column].find(from.ball) else continue
+    edit pose = picture.balls[index]
+    pose = if place_of(beat.to, from.ball) is :deck(_) {
+      flying(from, pose, phase(progress, 0.05 * F64(row), 0.8 + 0.05 * F64(row)))
+    } else {
+      delay = 0.12 * F64(beat.from.columns[beat.column].size - 1 - row)
+      sliding(from, pose, ease(phase(progress, delay, delay + 0.55)))
+    }
+
+    if row == 0 { picture.focus = picture.balls[index].at }
+  }
+
+  thrown = phase(progress, 0.0, 0.6)
+  for index, from in start.hands {
+    if beat.from.held_by(from.owner, from.hand) != beat.column { continue }
+    edit pose = picture.hands[index]
+    pose = from.toward(pose, ease(thrown))
+    pose.at.y -= 110.0 * (thrown * pi).sin()
+  }
+
+  picture
+}
+
+// The ball rises straight out of the water, and then arcs over to the deck.
+fn flying(from: BallPose, to: BallPose, progress: F64) -> BallPose {
+  surface = Point(from.at.x, 0.0)
+  if progress < 0.15 {
+    return BallPose { ..from, at: from.at.toward(surface, progress / 0.15) }
+  }
+
+  flight = phase(progress, 0.15, 1.0)
+  var pose = BallPose { ..from, at: surface, spin: -tau }.toward(to, flight * flight)
+  pose.at.y -= (900.0 + 0.6 * from.at.y) * flight * (1.0 - flight)
+  pose
+}
+
+// The ball finds the level of the gap first, so that it goes round its neighbors.
+fn sliding(from: BallPose, to: BallPose, progress: F64) -> BallPose {
+  corner = Point(from.at.x, to.at.y + 18.0)
+  at = from.at.toward(corner, progress).toward(corner.toward(to.at, progress), progress)
+  BallPose { ..to, at, spin: (progress * pi).sin() * (to.at.x - from.at.x) / 50.0 }
+}
+
+// How far `progress` is through the part of the beat between `start` and `end`.
+pub fn phase(progress: F64, start: F64, end: F64) -> F64 {
+  ((progress - start) / (end - start)).clamp(0.0, 1.0)
+}
+
+fn ease(share: F64) -> F64 { share * share * (3.0 - 2.0 * share) }
