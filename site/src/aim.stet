@@ -1,7 +1,9 @@
 // The move that a person is putting together: a ball, a hand and a column.
+import ./game { Turn }
 import ./pieces { BallSize, Column, Hand }
 import ./pool { Move }
 import ./session
+import ./story
 
 var picked_size = BallSize.small
 var picked_hand: Hand? = none
@@ -15,6 +17,24 @@ pub live size = if is_in_stock(@picked_size) {
 
 pub live hand = @picked_hand else session.current.spare_hand(@column)
 
+live move: Move? = if session.can_move and @column is some(column) {
+  Move { size: @size, hand: @hand, column }
+} else {
+  none
+}
+
+pub live forecast: Turn? = if @move is some(move) {
+  session.position.play(move) catch _ { none }
+} else {
+  none
+}
+
+pub live objection: Text? = if @move is some(move) {
+  session.position.refusal(move).map(reason => story.refusal_text(reason, move))
+} else {
+  none
+}
+
 fn is_in_stock(wanted: BallSize) -> Bool {
   session.position.pool.stock(session.position.mover, wanted) > 0
 }
@@ -22,12 +42,14 @@ fn is_in_stock(wanted: BallSize) -> Bool {
 pub fn pick_size(wanted: BallSize) { @picked_size = wanted }
 pub fn pick_hand(wanted: Hand) { @picked_hand = wanted }
 
-pub fn push_into(target: Column) {
-  if not session.can_move { return }
-  @column = target
-  move = Move { size: @size, hand: @hand, column: target }
-  if session.position.pool.refusal(session.position.mover, move) is not none { return }
-  session.play(move)
+pub fn point_at(target: Column?) {
+  if session.can_move { @column = target }
+}
+
+// The only move that can be made is the one whose forecast is showing.
+pub fn commit() {
+  turn = @forecast else return
+  session.play(turn.move)
   reset()
 }
 

@@ -1,6 +1,7 @@
 // Hold It Under, a poolside duel with too few hands.
 import ./stage { Stage }
 import ./views/columns { Columns }
+import ./views/commentary { Commentary }
 import ./views/picker { Picker }
 import ./views/scoreboard { Scoreboard }
 
@@ -13,6 +14,7 @@ view Page() {
     <div class="poolside">
       <Stage><Columns/></Stage>
       <Picker/>
+      <Commentary/>
     </div>
   </main>
 }

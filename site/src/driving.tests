@@ -6,9 +6,11 @@ import ./pieces { Player, letter_of }
 // A page on which two people take turns.
 pub fn open_for_two() -> BrowserTab {
   tab = open_tab("/")
-  tab.set_frame_rate(2)
+  start_for_two(tab)
   tab
 }
+
+pub fn start_for_two(tab: BrowserTab) { tab.set_frame_rate(2) }
 
 // Makes each move by its three buttons, and waits for it to play out.
 pub fn push(tab: BrowserTab, words: Str) {

@@ -1,6 +1,6 @@
 // Turns, rounds and who wins.
 import ./pieces { BallSize, Player, column_count, hands_each, round_count }
-import ./pool { Escape, Move, Pool }
+import ./pool { Escape, Move, Pool, Refusal }
 
 pub type Game { pub readonly pool: Pool, pub readonly mover: Player, turns_taken: Int }
   // There's no such thing as a game in the middle of an eruption.
@@ -22,10 +22,12 @@ pub fn Game.is_over(self) -> Bool { @turns_taken == 2 * round_count }
 
 pub fn Game.round(self) -> Int { min(@turns_taken / 2 + 1, round_count) }
 
+pub fn Game.refusal(self, move: Move) -> Refusal? { @pool.refusal(@mover, move) }
+
 // This is the only way to make a move. The forecast and the opponent's search use it too, so what
 // they foresee is what happens.
 pub fn Game.play(self, move: Move) -> Turn {
-  claim fails == (@pool.refusal(@mover, move) is not none)
+  claim fails == (@refusal(move) is not none)
   claim if @is_over() { fails }
   claim if succeeds {
     result.after.mover != @mover and result.after.turns_taken == @turns_taken + 1
@@ -35,7 +37,7 @@ pub fn Game.play(self, move: Move) -> Turn {
     every escape in result.escapes { escape.lift() > escape.grip() }
   }
 
-  if @pool.refusal(@mover, move) is some(reason) { fail reason }
+  if @refusal(move) is some(reason) { fail reason }
   var next = @pool
   next.push(@mover, move)
   escapes = next.settle()
@@ -49,7 +51,7 @@ pub fn Game.legal_moves(self) -> List<Move> {
     for hand in 0..hands_each {
       for column in 0..column_count {
         move = Move { size, hand, column }
-        if @pool.refusal(@mover, move) is none { moves.push(move) }
+        if @refusal(move) is none { moves.push(move) }
       }
     }
   }

@@ -6,6 +6,7 @@ pub data Point { x: F64 = 0.0, y: F64 = 0.0 }
 pub Point is vector
 
 pub fn Point.new(x: F64, y: F64) -> Point { Point { x, y } }
+pub fn Point.unit(self) -> Point { self / @x.hypot(@y) }
 pub fn Point.toward(self, goal: Point, share: F64) -> Point { self + (goal - self) * share }
 
 pub const column_width = 88.0

@@ -19,6 +19,9 @@ pub fn during(turn: Turn, beat: Beat, progress: F64, seat_x: F64) -> Scene {
   }
 }
 
+// The ball waits over its column, which has already sunk to show where it would be.
+pub fn aiming(turn: Turn, seat_x: F64) -> Scene { lowering(turn, poise_height, 0.0, seat_x) }
+
 // The finished push, with the new ball and its hand drawn back up by `height`, and the rest of the
 // column by `column_height`.
 fn lowering(turn: Turn, height: F64, column_height: F64, seat_x: F64) -> Scene {

@@ -1,9 +1,11 @@
 // The canvas, and the loop that paints it.
 import browser
+import ./aim
 import ./art/arms
 import ./art/balls
 import ./art/bathers { Mood }
 import ./art/brush { Pen }
+import ./art/forecast
 import ./art/garden
 import ./art/spray
 import ./art/water
@@ -50,10 +52,15 @@ fn goal_picture(seat_x: F64) -> Scene {
     return motion.during(playback.turn, playback.beat, progress_of(playback), seat_x)
   }
 
+  if aim.forecast is some(turn) { return motion.aiming(turn, seat_x) }
   scene.at_rest(session.shown_pool, seat_x)
 }
 
 fn mood_of(player: Player) -> Mood {
+  if aim.forecast is some(turn) and turn.after.pool.score(player) < turn.before.pool.score(player) {
+    return :worried
+  }
+
   playback = session.playback else return :calm
   beat = playback.beat
   match beat.kind {
@@ -67,12 +74,14 @@ fn paint(pen: Pen, extent: Extent, picture: Scene, time: F64) {
   garden.draw(pen, extent, time)
   for player in Player.all { bathers.draw_chair(pen, picture, player) }
   water.draw_basin(pen, time)
+  if aim.forecast is some(turn) { forecast.draw_lanes(pen, turn) }
   for pose in picture.balls.filter(pose => not pose.is_near()) { balls.draw(pen, pose) }
   for pose in picture.hands { arms.draw_arm(pen, picture, pose, time) }
   for player in Player.all { bathers.draw(pen, picture, player, mood_of(player), time) }
   for pose in picture.balls.filter(pose => pose.is_near()) { balls.draw(pen, pose) }
   water.draw_surface(pen, time)
   for pose in picture.hands { arms.draw_glove(pen, pose) }
+  if aim.forecast is some(turn) { forecast.draw_routes(pen, turn, time) }
   if session.playback is some(playback) { spray.draw(pen, playback.beat, progress_of(playback)) }
 }
 

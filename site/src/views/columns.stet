@@ -1,6 +1,7 @@
 // A button over each column of the picture, with a gauge of its lift and grip at the foot.
 import ../aim
 import ../pieces { Column, column_count }
+import ../pool { Pool }
 import ../session
 
 pub view Columns() {
@@ -8,15 +9,47 @@ pub view Columns() {
 }
 
 view ColumnButton(column: Column) {
+  // A finger can't hover, so its first tap on a column only looks ahead.
+  var is_first_tap = false
+  live pool = gauged_pool(column)
+
+  fn press() {
+    if aim.column == column and not @is_first_tap { aim.commit() } else { aim.point_at(column) }
+    @is_first_tap = false
+  }
+
   <button
     class="plain column"
     id="column-{column + 1}"
     aria-label="Column {column + 1}"
-    on.click={aim.push_into(column)}
+    aria-description={contents(column)}
+    on.focus={aim.point_at(column)}
+    on.pointermove={if not event.touch { aim.point_at(column) }}
+    on.pointerleave={if not event.touch { aim.point_at(none) }}
+    on.pointerup={
+      @is_first_tap = event.touch and aim.column != column
+      aim.point_at(column)
+    }
+    on.click={press()}
   >
     <span class="name">"{column + 1}"</span>
-    <Gauge lift={session.shown_pool.lift(column)} grip={session.shown_pool.grip(column)}/>
+    <Gauge lift={@pool.lift(column)} grip={@pool.grip(column)}/>
   </button>
+}
+
+// In a forecast, a gauge shows the load that would break its column, or else what it would be left
+// with.
+fn gauged_pool(column: Column) -> Pool {
+  turn = aim.forecast else return session.shown_pool
+  turn.escapes.first_where(escape => escape.column == column)?.before else turn.after.pool
+}
+
+// What the canvas shows in a column, for someone who can't see it.
+fn contents(column: Column) -> Text {
+  pool = session.shown_pool
+  if pool.columns[column].is_empty() { return "Empty." }
+  balls = pool.columns[column].map(ball => "{ball.owner.label} {ball.size.name}").join(", ")
+  "From the top: {balls}. Lift {pool.lift(column)}, grip {pool.grip(column)}."
 }
 
 view Gauge(lift: Int, grip: Int) {

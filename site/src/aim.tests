@@ -1,0 +1,67 @@
+import test_tabs { BrowserTab, css, open_blank_tab, wait }
+import ./driving { gauges, open_for_two, painted, push, scores, start_for_two, wait_for_calm }
+
+with test_tabs
+
+test "pointing at a column foretells the whole chain, and the move bears it out" {
+  tab = open_for_two()
+  push(tab, "3a3 3a2 1b3 1b1 1a7 1c5")
+  tab.click("Hand B")
+  tab.hover("Column 7")
+  expect tab.texts(css(".commentary ol li")) == [
+    "Column 3 is abandoned. 1 ball slides under column 2, 1 ball flies.",
+    "Column 2 is overloaded, 6 to 5. 1 ball slides under column 1, 1 ball flies.",
+  ]
+  expect tab.texts(css(".swing")) == ["Coral 4 → 5", "Plum 3 → 2"]
+  expect gauges(tab) == ["4 / 5", "6 / 5", "4 / 0", "0 / 0", "1 / 5", "0 / 0", "2 / 10"]
+  expect marked_columns(tab) == [2, 3]
+  expect scores(tab) == ["4", "3"]
+
+  tab.click("Column 7")
+  wait_for_calm(tab)
+  expect scores(tab) == ["5", "2"] and painted(tab, 1) == [:plum, :coral]
+  expect marked_columns(tab) == []
+}
+
+// The columns that the canvas has tinted yellow.
+fn marked_columns(tab: BrowserTab) -> List<Int> {
+  wait(1s)
+  canvas = tab.bounding_box(css("canvas"))
+  [1, 2, 3, 4, 5, 6, 7].filter(number => {
+    button = tab.bounding_box("Column {number}")
+    tab.color_at(css("canvas"), button.x + button.width / 2.0, canvas.height - button.width * 1.1).r
+      > 120
+  })
+}
+
+test "the forecast goes when the pointer leaves the pool" {
+  tab = open_for_two()
+  tab.hover("Column 1")
+  expect tab.is_visible("Every column holds.") and gauges(tab)[0] == "1 / 5"
+  tab.hover(css("h1"))
+  expect not tab.is_visible("Every column holds.") and gauges(tab)[0] == "0 / 0"
+}
+
+test "a move that can't be made says why" {
+  tab = open_for_two()
+  push(tab, "1a1 1a1 1b1 1b1 1c1 1c4")
+  tab.click("Column 1")
+  expect tab.is_visible("Column 1 already reaches the floor.")
+  push(tab, "1a7 1c4")
+  expect tab.is_visible("Hand C is busy holding this column. Pick another hand.")
+  expect scores(tab) == ["10", "7"]
+}
+
+test "a finger's first tap looks ahead, and its second pushes" {
+  tab = open_blank_tab()
+  tab.add_touch_screen()
+  tab.visit("/")
+  start_for_two(tab)
+  tab.tap("Column 2")
+  tab.tap("Column 3")
+  tab.tap("Large ball")
+  expect gauges(tab)[1..3] == ["0 / 0", "3 / 5"] and scores(tab) == ["0", "0"]
+  tab.tap("Column 3")
+  wait_for_calm(tab)
+  expect gauges(tab)[2] == "3 / 5" and scores(tab) == ["1", "0"]
+}

@@ -1,0 +1,67 @@
+// What a turn does, as a list of hops and in words.
+import ./game { Turn }
+import ./pieces { Ball, Column, letter_of }
+import ./pool { Move, Refusal }
+import ./scene { Place, place_of }
+
+// One ball's way out of an escaping column.
+pub data Hop { ball: Ball, column: Column, row: Int, to: Place }
+
+// `link` counts along the turn's chain of escapes.
+pub fn hops(turn: Turn, link: Size) -> List<Hop> {
+  escape = turn.escapes[link]
+  balls = escape.before.columns[escape.column]
+  next = turn.pool_after(link + 1)
+  List.filled_by(balls.size, row => Hop {
+    ball: balls[row],
+    column: escape.column,
+    row,
+    to: place_of(next, balls[row]),
+  })
+}
+
+pub fn push_text(turn: Turn) -> Text {
+  (mover, move) = (turn.before.mover, turn.move)
+  release = if turn.before.pool.held_by(mover, move.hand) is some(held) {
+    "leaves column {held + 1} and "
+  } else {
+    ""
+  }
+
+  "{mover.label}’s hand {letter_of(move.hand)} {release}"
+    + "pushes a {move.size.name} ball into column {move.column + 1}."
+}
+
+pub fn cause_text(turn: Turn, link: Size) -> Text {
+  escape = turn.escapes[link]
+  cause = if escape.grip() == 0 {
+    "is abandoned"
+  } else {
+    "is overloaded, {escape.lift()} to {escape.grip()}"
+  }
+
+  "Column {escape.column + 1} {cause}."
+}
+
+pub fn effect_text(turn: Turn, link: Size) -> Text {
+  column = turn.escapes[link].column
+  leaving = hops(turn, link)
+  var parts = List<Text>()
+  for neighbor in [column - 1, column + 1] {
+    sliders = leaving.count(hop => hop.to is :water(reached, _) and reached == neighbor)
+    if sliders > 0 {
+      parts.push("{sliders.with_noun("ball slides", "balls slide")} under column {neighbor + 1}")
+    }
+  }
+
+  parts.push(leaving.count(hop => hop.to is :deck(_)).with_noun("ball flies", "balls fly"))
+  "{parts.join(", ")}."
+}
+
+pub fn refusal_text(reason: Refusal, move: Move) -> Text {
+  match reason {
+    :column_full => "Column {move.column + 1} already reaches the floor."
+    :hand_is_there => "Hand {letter_of(move.hand)} is busy holding this column. Pick another hand."
+    :no_such_ball => "There are no {move.size.name} balls left."
+  }
+}

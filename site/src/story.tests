@@ -1,0 +1,21 @@
+import ./notation { move, played }
+
+test "a push says what the hand lets go of, if anything" {
+  expect push_text(played("1a1").play(move("3c4")))
+    == "Plum’s hand C pushes a large ball into column 4."
+  expect push_text(played("1a1 1a2").play(move("2a7")))
+    == "Coral’s hand A leaves column 1 and pushes a medium ball into column 7."
+}
+
+test "an escape says where every ball goes" {
+  turn = played("1a2 1a1 1b2 1b3 1c2 1c7 1a5 1c6 1b5 1c7").play(move("2c5"))
+  expect cause_text(turn, 0) == "Column 2 is abandoned."
+  expect effect_text(turn, 0)
+    == "1 ball slides under column 1, 1 ball slides under column 3, 1 ball flies."
+}
+
+test "an overloaded column with no neighbors flies whole" {
+  turn = played("3a2 1a7 3b2 1b7").play(move("1b4"))
+  expect cause_text(turn, 0) == "Column 2 is overloaded, 6 to 5."
+  expect effect_text(turn, 0) == "2 balls fly."
+}

@@ -1,0 +1,45 @@
+h2 { display: flex; flex-wrap: wrap; justify-content: space-between; align-items: baseline; }
+h2 small { color: var(--ink); font-size: 0.78em; font-weight: 400; }
+
+.swings { display: flex; flex-wrap: wrap; gap: 0.3em; }
+
+.swing {
+  flex: 1;
+  padding: 0.3em 0.4em;
+  border-radius: 0.6em;
+  color: var(--shade);
+  background: var(--tint);
+  font-size: 0.92em;
+  text-align: center;
+  white-space: nowrap;
+}
+
+.push, .holds, li { font-size: 0.9em; }
+.holds { color: #0b7250; font-weight: 700; }
+.objection { padding: 0.5em 0.7em; border-radius: 0.6em; background: #fff0c2; }
+
+ol, ul { display: grid; gap: 0.45em; margin: 0; padding: 0 0 0 1.1em; }
+li { margin: 0; }
+ol { padding: 0; list-style: none; }
+ol li { position: relative; padding-left: 2em; }
+
+/* These match the numbered stars over the pool. */
+ol li::before {
+  content: counter(list-item);
+  position: absolute;
+  left: 0;
+  width: 1.5em;
+  border-radius: 50%;
+  background: #ffd25e;
+  font-weight: 800;
+  line-height: 1.5;
+  text-align: center;
+}
+
+@media (hover: hover) {
+  .touch-only { display: none; }
+}
+
+@media (min-width: 46rem) and (min-aspect-ratio: 5 / 4) {
+  .commentary { left: var(--beside-pool); }
+}

@@ -1,0 +1,62 @@
+// The panel that says whose turn it is, what a move would do, and what the last one did.
+import ../aim
+import ../game { Turn }
+import ../pieces { Player }
+import ../session
+import ../story
+
+pub view Commentary() {
+  <section
+    class="panel commentary {session.position.mover.name}"
+    aria-label="Commentary"
+    aria-live="polite"
+  >
+    if session.playback is some(playback) {
+      <h2>"{session.position.mover.label} pushes"</h2>
+      <Story turn={playback.turn}/>
+    } else if aim.forecast is some(turn) {
+      <h2>"Looking ahead" <small class="touch-only">"Tap the column again to push"</small></h2>
+      <Story turn={turn}/>
+    } else {
+      <Prompt/>
+    }
+  </section>
+}
+
+view Prompt() {
+  <h2>"{session.position.mover.label}’s turn"</h2>
+  if aim.objection is some(objection) {
+    <p class="objection">{objection}</p>
+  } else if session.current.turns.last() is some(turn) {
+    <p>"Choose a column. The last move:"</p>
+    <Story turn={turn}/>
+  } else {
+    <p>"Choose a column to push a ball under."</p>
+    <ul>
+      <li>"Each ball " <b>"scores its depth"</b> ", and a new one sinks the rest."</li>
+      <li>"A ball’s number is its " <b>"lift"</b> ". A hand grips 5."</li>
+      <li>"More lift than grip, and the column " <b>"erupts"</b> "."</li>
+    </ul>
+  }
+}
+
+view Story(turn: Turn) {
+  <div class="swings">
+    for player in Player.all {
+      <p class="swing {player.name}">
+        "{player.label} {turn.before.pool.score(player)} → "
+        <b>"{turn.after.pool.score(player)}"</b>
+      </p>
+    }
+  </div>
+  <p class="push">{story.push_text(turn)}</p>
+  if turn.escapes.is_empty() {
+    <p class="holds">"Every column holds."</p>
+  } else {
+    <ol>
+      for link in 0..turn.escapes.size {
+        <li><b>{story.cause_text(turn, link)}</b> " {story.effect_text(turn, link)}"</li>
+      }
+    </ol>
+  }
+}
