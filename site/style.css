@@ -47,6 +47,12 @@ main {
   background: var(--paper);
 }
 
+.tools { display: flex; grid-area: tools; justify-content: end; gap: 0.25rem; }
+
+@media (max-width: 60rem) {
+  .tools span { display: none; }
+}
+
 h1 {
   font-size: 1.35rem;
   font-weight: 800;

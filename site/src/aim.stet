@@ -1,6 +1,6 @@
 // The move that a person is putting together: a ball, a hand and a column.
 import ./game { Turn }
-import ./pieces { BallSize, Column, Hand }
+import ./pieces { BallSize, Column, Hand, Player }
 import ./pool { Move }
 import ./session
 import ./story
@@ -9,13 +9,21 @@ var picked_size = BallSize.small
 var picked_hand: Hand? = none
 pub var column: Column? = none
 
+// Whose balls and hands are on offer. While the page takes its turn, they're still the person's.
+pub live player = if session.current.opponent == :friend {
+  session.position.mover
+} else {
+  Player.coral
+}
+
 pub live size = if is_in_stock(@picked_size) {
   @picked_size
 } else {
   BallSize.all.first_where(is_in_stock) else @picked_size
 }
 
-pub live hand = @picked_hand else session.current.spare_hand(@column)
+live hand = @picked_hand else session.current.spare_hand(@column)
+pub live marked_hand: Hand? = if session.can_move { @hand } else { @picked_hand }
 
 live move: Move? = if session.can_move and @column is some(column) {
   Move { size: @size, hand: @hand, column }
@@ -35,11 +43,10 @@ pub live objection: Text? = if @move is some(move) {
   none
 }
 
-fn is_in_stock(wanted: BallSize) -> Bool {
-  session.position.pool.stock(session.position.mover, wanted) > 0
-}
+fn is_in_stock(wanted: BallSize) -> Bool { session.shown_pool.stock(@player, wanted) > 0 }
 
 pub fn pick_size(wanted: BallSize) { @picked_size = wanted }
+
 pub fn pick_hand(wanted: Hand) { @picked_hand = wanted }
 
 pub fn point_at(target: Column?) {

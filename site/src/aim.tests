@@ -1,5 +1,5 @@
 import test_tabs { BrowserTab, css, open_blank_tab, wait }
-import ./driving { gauges, open_for_two, painted, push, scores, start_for_two, wait_for_calm }
+import ./driving { gauges, open_for_two, painted, push, scores, start_game, wait_for_calm }
 
 with test_tabs
 
@@ -56,7 +56,7 @@ test "a finger's first tap looks ahead, and its second pushes" {
   tab = open_blank_tab()
   tab.add_touch_screen()
   tab.visit("/")
-  start_for_two(tab)
+  start_game(tab, "Friend")
   tab.tap("Column 2")
   tab.tap("Column 3")
   tab.tap("Large ball")

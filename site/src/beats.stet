@@ -4,12 +4,18 @@ import ./pieces { Column }
 import ./pool { Pool }
 
 pub table BeatKind | length: Duration {
+  reach            | 550ms
   push             | 700ms
   strain           | 500ms
   burst            | 1200ms
 }
 
 pub data Beat { kind: BeatKind, column: Column, from: Pool, to: Pool }
+
+// A person has already carried the ball to its column while aiming, but the page has yet to.
+pub fn reach_for(turn: Turn) -> Beat {
+  Beat { kind: :reach, column: turn.move.column, from: turn.before.pool, to: turn.before.pool }
+}
 
 pub fn beats_of(turn: Turn) -> List<Beat> {
   var beats: List<Beat> = [

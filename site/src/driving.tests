@@ -1,16 +1,28 @@
 // Steps and questions that the page tests share.
-import test_tabs { BrowserTab, becomes_true, css, open_tab, wait }
+import test_tabs { BrowserTab, becomes_true, css, open_tab, role, wait }
 import ./notation { moves }
 import ./pieces { Player, letter_of }
 
-// A page on which two people take turns.
-pub fn open_for_two() -> BrowserTab {
+// Every frame has to be painted, so the tests ask for few of them.
+pub fn open_page() -> BrowserTab {
   tab = open_tab("/")
-  start_for_two(tab)
+  tab.set_frame_rate(2)
   tab
 }
 
-pub fn start_for_two(tab: BrowserTab) { tab.set_frame_rate(2) }
+// A page on which two people take turns.
+pub fn open_for_two() -> BrowserTab {
+  tab = open_page()
+  start_game(tab, "Friend")
+  tab
+}
+
+pub fn start_game(tab: BrowserTab, rival: Str, first: Str = "Coral") {
+  tab.click("New game")
+  tab.click(role(:radio, rival))
+  tab.click("{first} starts")
+  tab.click("Dive in")
+}
 
 // Makes each move by its three buttons, and waits for it to play out.
 pub fn push(tab: BrowserTab, words: Str) {

@@ -1,11 +1,22 @@
 // A game together with the turns that led to it.
 import ./game { Game, Turn }
+import ./opponent { Opponent }
 import ./pieces { Column, Hand, Player, all_hands }
 import ./pool { Move }
 
-pub type Duel { pub readonly position: Game, pub readonly turns: List<Turn> }
+pub type Duel {
+  // Who plays Plum.
+  pub readonly opponent: Opponent,
+  pub readonly first: Player,
+  pub readonly position: Game,
+  pub readonly turns: List<Turn>,
+}
 
-pub fn Duel.new(first: Player) -> Duel { Duel { position: Game(first), turns: [] } }
+pub fn Duel.new(rival: Opponent, first: Player) -> Duel {
+  Duel { opponent: rival, first, position: Game(first), turns: [] }
+}
+
+pub fn Duel.is_person(self, player: Player) -> Bool { player == :coral or @opponent == :friend }
 
 pub fn Duel.play(edit self, move: Move) -> Turn {
   turn = @position.play(move)

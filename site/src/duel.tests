@@ -1,7 +1,7 @@
 import ./notation { moves }
 
 fn duel_of(words: Str) -> Duel {
-  var duel = Duel(:coral)
+  var duel = Duel(:friend, :coral)
   for move in moves(words) { _ = duel.play(move) }
   duel
 }

@@ -10,6 +10,7 @@ const poise_height = 92.0
 
 pub fn during(turn: Turn, beat: Beat, progress: F64, seat_x: F64) -> Scene {
   match beat.kind {
+    :reach => lowering(turn, poise_height, row_height, seat_x)
     :push => {
       height = poise_height * (1.0 - ease(phase(progress, 0.25, 0.7)))
       lowering(turn, height, min(height, row_height), seat_x)

@@ -7,34 +7,30 @@ import ./pool { Move }
 // No lead comes anywhere near this.
 const unbounded = 1000
 
-// A search weighs one candidate at each step, so that the page can draw between steps.
-pub type Search {
-  // How many pushes it looks ahead, counting the one that it's choosing.
-  foresight: Int,
-  candidates: List<Turn>,
-  weighed: Int = 0,
-  best_value: Int = -unbounded,
-  pub readonly best: Move? = none,
+// `foresight` is how many pushes it looks ahead, counting the one that it's choosing.
+pub table Opponent | label: Str  | foresight: Int? | about: Str {
+  paddler          | "Paddler"   | 1               | "Grabs what it can now."
+  swimmer          | "Swimmer"   | 2               | "Expects your best reply."
+  lifeguard        | "Lifeguard" | 4               | "Plans two rounds ahead."
+  friend           | "Friend"    | none            | "Takes turns on this screen."
 }
 
-// The seed decides between moves that are equally good.
-pub fn Search.new(position: Game, foresight: Int, seed: Int) -> Search {
+// The seed decides between moves that are equally good. There's no move once the game is over.
+pub fn choose(position: Game, foresight: Int, seed: Int = 0) -> Move? {
   var moves = distinct_moves(position), rng = random.new(seed)
   rng.shuffle(edit moves)
-  Search { foresight, candidates: greediest_first(position, moves) }
-}
 
-pub fn Search.is_done(self) -> Bool { @weighed == @candidates.size }
-
-pub fn Search.step(edit self) {
-  turn = @candidates.get(@weighed) else return
-  value = -outlook(turn.after, @foresight - 1, -unbounded, -@best_value)
-  if value > @best_value {
-    @best_value = value
-    @best = turn.move
+  var best: Move? = none
+  var best_value = -unbounded
+  for turn in greediest_first(position, moves) {
+    value = -outlook(turn.after, foresight - 1, -unbounded, -best_value)
+    if value > best_value {
+      best = turn.move
+      best_value = value
+    }
   }
 
-  @weighed += 1
+  best
 }
 
 // Every judgment is made here, and never before the whole chain of escapes has run its course.

@@ -1,11 +1,5 @@
 import ./notation { played }
 
-fn choose(position: Game, foresight: Int, seed: Int = 0) -> Move? {
-  var search = Search(position, foresight, seed)
-  while not search.is_done() { search.step() }
-  search.best
-}
-
 fn chosen_turn(position: Game, foresight: Int, seed: Int = 0) -> Turn {
   position.play(choose(position, foresight, seed: seed) else panic("it found no move"))
 }

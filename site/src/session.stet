@@ -1,18 +1,32 @@
 // The duel that's being played, and how far the page has got in showing it.
-import ./beats { Beat, beats_of }
+import worker
+import ./aim
+import ./beats { Beat, beats_of, reach_for }
 import ./duel { Duel }
 import ./game { Turn }
+import ./opponent { Opponent }
+import ./pieces { Player }
 import ./pool { Move }
 
 pub data Playback { turn: Turn, beat: Beat, started: MonotonicTime }
 
 // A move counts as soon as it's made. Only the showing of it takes time.
-pub var current = Duel(:coral)
+pub var current = Duel(:paddler, :coral)
 pub var playback: Playback? = none
 
 pub live position = @playback?.turn.before else @current.position
 pub live shown_pool = @playback?.beat.to else @position.pool
-pub live can_move = @playback is none and not @position.is_over()
+live awaits_move = @playback is none and not @position.is_over()
+pub live can_move = @awaits_move and @current.is_person(@position.mover)
+pub live is_thinking = @awaits_move and not @can_move
+
+pub fn start(rival: Opponent, first: Player) {
+  show.stop()
+  @playback = none
+  @current = Duel(rival, first)
+  aim.reset()
+  aim.pick_size(:small)
+}
 
 pub fn play(move: Move) {
   turn = @current.play(move) catch _ { panic("only legal moves are offered") }
@@ -22,12 +36,30 @@ pub fn play(move: Move) {
 action show(turn: Turn) {
   restart if running
 
-  for beat in beats_of(turn) {
+  var sequence = beats_of(turn)
+  if not @current.is_person(turn.before.mover) { sequence.insert(0, reach_for(turn)) }
+  for beat in sequence {
     @playback = Playback { turn, beat, started: Clock.monotonic() }
     await sleep(beat.kind.length)
   }
 
   @playback = none
+}
+
+task answer {
+  run while @is_thinking
+  restart on @current
+
+  foresight = @current.opponent.foresight else return
+  await sleep(400ms)
+  if await search(foresight) is some(move) { play(move) }
+}
+
+// The search runs in a worker, so that the picture keeps moving.
+pub fn search(foresight: Int) -> Move? {
+  (searched, seed) = (@position, Random.below(1_000_000))
+  await worker.run(() => opponent.choose(searched, foresight, seed: seed))
+    else opponent.choose(searched, foresight, seed: seed)
 }
 
 pub fn Playback.progress(self) -> F64 {

@@ -16,7 +16,7 @@ import ./scene { Scene }
 import ./session { Playback }
 
 pub view Stage(children: view()) {
-  <div class="stage" aria-busy={not session.can_move and not session.position.is_over()}>
+  <div class="stage" aria-busy={session.is_thinking or session.playback is not none}>
     <canvas role="img" aria-label="The pool" on.mount={await animate(element)}></canvas>
     <div id="columns">children()</div>
   </div>
@@ -32,7 +32,7 @@ fn animate(canvas: HTMLCanvasElement) {
 
     // The picture chases its goal, which smooths over any jump, such as to a new game.
     goal = goal_picture(extent.seat_x())
-    eagerness = if session.playback is none { 11.0 } else { 24.0 }
+    eagerness = if session.playback?.beat.kind is none | some(:reach) { 11.0 } else { 24.0 }
     share = if wants_stillness() { 1.0 } else { 1.0 - (eagerness * (last_time - time)).exp() }
     picture = (last_picture else goal).toward(goal, share)
     paint(pen, extent, picture, if wants_stillness() { 0.0 } else { time })
@@ -61,10 +61,11 @@ fn mood_of(player: Player) -> Mood {
     return :worried
   }
 
+  if session.is_thinking and player == :plum { return :thinking }
   playback = session.playback else return :calm
   beat = playback.beat
   match beat.kind {
-    :push => :calm
+    :reach | :push => :calm
     :strain => :worried
     :burst => if beat.to.score(player) < beat.from.score(player) { :glum } else { :delighted }
   }

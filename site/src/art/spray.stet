@@ -11,7 +11,7 @@ pub fn draw(pen: Pen, beat: Beat, progress: F64) {
   depth = row_y(beat.from.columns[beat.column].size)
   match beat.kind {
     :push => splash(pen, x, depth, phase(progress, 0.45, 1.0), 0)
-    :strain => return
+    :reach | :strain => return
     :burst =>
       splash(pen, x, depth, phase(progress, 0.08, 0.9), min(2 + beat.from.lift(beat.column), 11))
   }

@@ -23,9 +23,17 @@ pub view Commentary() {
   </section>
 }
 
+fn whose_turn() -> Text {
+  if session.is_thinking { return "Plum is thinking…" }
+  if session.current.opponent != :friend { return "Your turn" }
+  "{session.position.mover.label}’s turn"
+}
+
 view Prompt() {
-  <h2>"{session.position.mover.label}’s turn"</h2>
-  if aim.objection is some(objection) {
+  <h2>{whose_turn()}</h2>
+  if session.is_thinking {
+    <p>"It follows every chain of escapes to its end."</p>
+  } else if aim.objection is some(objection) {
     <p class="objection">{objection}</p>
   } else if session.current.turns.last() is some(turn) {
     <p>"Choose a column. The last move:"</p>

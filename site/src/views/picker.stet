@@ -5,7 +5,7 @@ import ../pieces { BallSize, Hand, all_hands, letter_of }
 import ../session
 
 pub view Picker() {
-  <section class="panel picker {session.position.mover.name}" aria-label="Ball and hand">
+  <section class="panel picker {aim.player.name}" aria-label="Ball and hand">
     <h2>"Pick a ball"</h2>
     <div class="choices">
       for size in BallSize.all { <BallButton size={size}/> }
@@ -18,7 +18,7 @@ pub view Picker() {
 }
 
 view BallButton(size: BallSize) {
-  live stock = session.shown_pool.stock(session.position.mover, size)
+  live stock = session.shown_pool.stock(aim.player, size)
 
   <button
     class="plain choice"
@@ -34,14 +34,14 @@ view BallButton(size: BallSize) {
 }
 
 view HandButton(hand: Hand) {
-  live held = session.shown_pool.held_by(session.position.mover, hand)
+  live held = session.shown_pool.held_by(aim.player, hand)
   live whereabouts = if @held is some(column) { "on {column + 1}" } else { "free" }
 
   <button
     class="plain choice"
     aria-label="Hand {letter_of(hand)}"
     aria-description={@whereabouts}
-    aria-pressed={session.can_move and aim.hand == hand}
+    aria-pressed={aim.marked_hand == hand}
     on.click={aim.pick_hand(hand)}
   >
     <span class="hand">

@@ -20,6 +20,7 @@
 }
 
 .who { grid-area: who; color: var(--shade); }
+.who small { color: inherit; font-size: 0.75rem; font-weight: 400; }
 .account { grid-area: account; font-size: 0.75rem; white-space: nowrap; }
 
 .points {

@@ -17,7 +17,15 @@ view Score(player: Player) {
   live flown = @pool.flown.count(ball => ball.owner == player)
 
   <div class="score {player.name}">
-    <b class="who">{player.label}</b>
+    <b class="who">
+      {player.label}
+      if session.current.opponent != :friend {
+        " "
+        <small>
+          if player == :coral { "you" } else { {session.current.opponent.label} }
+        </small>
+      }
+    </b>
     <b class="points">"{@pool.score(player)}"</b>
     <small class="account">"{@waiting} left · {@under} under · {@flown} flown"</small>
   </div>

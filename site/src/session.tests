@@ -1,0 +1,44 @@
+import test_tabs { css, wait }
+import ./driving { accounts, gauges, open_page, push, scores, start_game, wait_for_calm }
+
+with test_tabs
+
+test "the page answers each push, and nobody can move for it" {
+  tab = open_page()
+  tab.click("Column 4")
+  wait(800ms)
+  expect tab.is_visible("Plum is thinking…")
+  tab.click("Column 1")
+  wait_for_calm(tab)
+  expect accounts(tab) == ["11 left · 1 under · 0 flown", "11 left · 1 under · 0 flown"]
+  expect tab.is_visible("Your turn")
+}
+
+test "the page makes the first push if it's asked to" {
+  tab = open_page()
+  start_game(tab, "Swimmer", first: "Plum")
+  wait_for_calm(tab)
+  expect scores(tab) == ["0", "1"]
+  expect tab.texts(css(".who")) == ["Coral you", "Plum Swimmer"]
+}
+
+test "a new game gets nothing from a turn that it interrupts" {
+  tab = open_page()
+  tab.click("Large ball")
+  tab.click("Column 4")
+  wait(each(100ms, 800ms, 1500ms))
+  start_game(tab, "Paddler")
+  wait(10s)
+  expect scores(tab) == ["0", "0"] and tab.is_visible("Your turn")
+  expect gauges(tab).all(gauge => gauge == "0 / 0")
+  expect tab.attribute("Small ball", "aria-pressed") == "true"
+}
+
+test "canceling a new game keeps the old one and its opponent" {
+  tab = open_page()
+  push(tab, "1a4")
+  tab.click("New game")
+  tab.click("Lifeguard")
+  tab.click("Cancel")
+  expect scores(tab) == ["1", "1"] and tab.texts(css(".who"))[1] == "Plum Paddler"
+}
