@@ -1,10 +1,12 @@
 // Where every ball and hand is, and the steps that move them.
+import json { Json }
 import ./pieces {
   Ball, BallSize, Column, Hand, Player, all_balls, column_count, grip_of_hand, hands_each,
   pool_depth,
 }
 
 pub data Move { size: BallSize, hand: Hand, column: Column }
+pub Move is Json
 
 pub type Refusal = no_such_ball | column_full | hand_is_there
 

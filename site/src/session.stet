@@ -7,11 +7,12 @@ import ./game { Turn }
 import ./opponent { Opponent }
 import ./pieces { Player }
 import ./pool { Move }
+import ./saving
 
 pub data Playback { turn: Turn, beat: Beat, started: MonotonicTime }
 
 // A move counts as soon as it's made. Only the showing of it takes time.
-pub var current = Duel(:paddler, :coral)
+pub var current = saving.restore()
 pub var playback: Playback? = none
 
 pub live position = @playback?.turn.before else @current.position
@@ -24,12 +25,14 @@ pub fn start(rival: Opponent, first: Player) {
   show.stop()
   @playback = none
   @current = Duel(rival, first)
+  saving.save(@current)
   aim.reset()
   aim.pick_size(:small)
 }
 
 pub fn play(move: Move) {
   turn = @current.play(move) catch _ { panic("only legal moves are offered") }
+  saving.save(@current)
   show(turn)
 }
 

@@ -1,0 +1,35 @@
+import test_tabs { css }
+import ./driving { accounts, open_for_two, open_page, painted, push, scores, wait_for_calm }
+
+with test_tabs
+
+test "a reload keeps the game" {
+  tab = open_for_two()
+  push(tab, "3a2 1a2 2b2")
+  tab.reload()
+  expect scores(tab) == ["4", "2"] and painted(tab, 2) == [:coral, :plum, :coral]
+  expect tab.is_visible("Plum’s turn")
+}
+
+test "after a reload in the middle of a push, the push stands and the page answers it once" {
+  tab = open_page()
+  tab.click("Column 4")
+  tab.reload()
+  wait_for_calm(tab)
+  expect accounts(tab) == ["11 left · 1 under · 0 flown", "11 left · 1 under · 0 flown"]
+}
+
+test "a save that can't be read gives a new game" {
+  tab = open_page()
+  tab.store(:local, "duel", each("splash", `{"moves":[{"size":"small","hand":0,"column":7}]}`))
+  tab.reload()
+  expect scores(tab) == ["0", "0"] and tab.is_visible("Your turn")
+}
+
+test "a save is followed only as far as its moves are legal" {
+  tab = open_page()
+  moves = List.filled(4, Move { size: :small, hand: 0, column: 0 })
+  tab.store(:local, "duel", json.encode(SavedDuel { opponent: :friend, moves }))
+  tab.reload()
+  expect scores(tab) == ["2", "1"] and tab.texts(css(".round b")) == ["2"]
+}
