@@ -60,7 +60,19 @@ pub fn commit() {
   reset()
 }
 
+// Lines up the move that the strongest opponent would make.
+pub action hint() {
+  skip if running
+
+  if not session.can_move { return }
+  best = await session.move_of(:lifeguard) else return
+  @picked_size = best.size
+  @picked_hand = best.hand
+  @column = best.column
+}
+
 pub fn reset() {
+  hint.stop()
   @picked_hand = none
   @column = none
 }

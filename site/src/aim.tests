@@ -65,3 +65,14 @@ test "a finger's first tap looks ahead, and its second pushes" {
   wait_for_calm(tab)
   expect gauges(tab)[2] == "3 / 5" and scores(tab) == ["1", "0"]
 }
+
+test "a hint lines up a move, and leaves the making of it to the person" {
+  tab = open_for_two()
+  tab.click("Hint")
+  wait(2s)
+  expect tab.texts(css(".swing")) == ["Coral 0 → 1", "Plum 0 → 0"] and scores(tab) == ["0", "0"]
+  hinted = gauges(tab)
+  tab.click("Push it")
+  wait_for_calm(tab)
+  expect gauges(tab) == hinted and scores(tab) == ["1", "0"] and tab.is_disabled("Push it")
+}

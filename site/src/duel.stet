@@ -25,6 +25,15 @@ pub fn Duel.play(edit self, move: Move) -> Turn {
   turn
 }
 
+pub fn Duel.can_take_back(self) -> Bool { @turns.any(turn => @is_person(turn.before.mover)) }
+
+// Goes back to just before the last push that a person made.
+pub fn Duel.take_back(edit self) {
+  last = @turns.find_last_where(turn => @is_person(turn.before.mover)) else return
+  @position = @turns[last].before
+  @turns.truncate(last)
+}
+
 // The hand to push with when the mover hasn't picked one. That's a free hand, or else the one that
 // has held on longest, leaving out any that's holding the column itself.
 pub fn Duel.spare_hand(self, column: Column?) -> Hand {

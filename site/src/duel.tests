@@ -14,3 +14,16 @@ test "the spare hand is a free one, or else the one that has held on longest" {
 test "the spare hand isn't one that's holding the column" {
   expect duel_of("1c1 1a7 1b2 1b7 1a3 1c7").spare_hand(0) == 1
 }
+
+test "between friends, one push is taken back at a time" {
+  var duel = duel_of("1a1 1a7")
+  duel.take_back()
+  expect duel == duel_of("1a1")
+}
+
+test "the page's own opening can't be taken back" {
+  var duel = Duel(:paddler, :plum)
+  for move in moves("1a1 1a7 1b1") { _ = duel.play(move) }
+  duel.take_back()
+  expect duel.turns.size == 1 and duel.position.mover == :coral and not duel.can_take_back()
+}

@@ -22,12 +22,23 @@ pub live can_move = @awaits_move and @current.is_person(@position.mover)
 pub live is_thinking = @awaits_move and not @can_move
 
 pub fn start(rival: Opponent, first: Player) {
+  @current = Duel(rival, first)
+  cut_to_current()
+  aim.pick_size(:small)
+}
+
+pub fn undo() {
+  if not @current.can_take_back() { return }
+  @current.take_back()
+  cut_to_current()
+}
+
+// Drops whatever was under way, after the duel has jumped to another position.
+fn cut_to_current() {
   show.stop()
   @playback = none
-  @current = Duel(rival, first)
-  saving.save(@current)
   aim.reset()
-  aim.pick_size(:small)
+  saving.save(@current)
 }
 
 pub fn play(move: Move) {
@@ -53,13 +64,13 @@ task answer {
   run while @is_thinking
   restart on @current
 
-  foresight = @current.opponent.foresight else return
   await sleep(400ms)
-  if await search(foresight) is some(move) { play(move) }
+  if await move_of(@current.opponent) is some(move) { play(move) }
 }
 
 // The search runs in a worker, so that the picture keeps moving.
-pub fn search(foresight: Int) -> Move? {
+pub fn move_of(thinker: Opponent) -> Move? {
+  foresight = try thinker.foresight
   (searched, seed) = (@position, Random.below(1_000_000))
   await worker.run(() => opponent.choose(searched, foresight, seed: seed))
     else opponent.choose(searched, foresight, seed: seed)

@@ -42,3 +42,17 @@ test "canceling a new game keeps the old one and its opponent" {
   tab.click("Cancel")
   expect scores(tab) == ["1", "1"] and tab.texts(css(".who"))[1] == "Plum Paddler"
 }
+
+test "undo takes back a push and the page's answer, however far they've got" {
+  tab = open_page()
+  expect tab.is_disabled("Undo")
+  push(tab, "1a4")
+  before = gauges(tab)
+  tab.click("Column 4")
+  wait(each(100ms, 800ms, 1500ms, 6s))
+  tab.click("Undo")
+  wait(5s)
+  expect gauges(tab) == before and tab.is_visible("Your turn")
+  tab.reload()
+  expect gauges(tab) == before
+}

@@ -1,9 +1,13 @@
 .picker {
-  grid-template: auto auto / 1fr 1fr;
+  grid-template: auto auto auto / 1fr 1fr;
   grid-auto-flow: column;
 }
 
-.choices { display: grid; grid-template-columns: repeat(3, minmax(0, 1fr)); gap: 0.3em; }
+.choices, .actions { display: grid; grid-template-columns: repeat(3, minmax(0, 1fr)); gap: 0.3em; }
+
+.actions { grid-area: 3 / 1 / auto / -1; }
+.actions button { padding-inline: 0; font-size: 0.92em; font-weight: 700; }
+.actions .primary:enabled { border-color: var(--strong); background: var(--strong); }
 
 .choice {
   display: grid;
@@ -43,4 +47,5 @@
 
 @media (min-width: 46rem) and (min-aspect-ratio: 5 / 4) {
   .picker { right: var(--beside-pool); grid-template: none / 100%; grid-auto-flow: row; }
+  .actions { grid-area: auto; margin-top: 0.3em; }
 }

@@ -14,6 +14,17 @@ pub view Picker() {
     <div class="choices">
       for hand in all_hands { <HandButton hand={hand}/> }
     </div>
+    <div class="actions">
+      <button disabled={not session.current.can_take_back()} on.click={session.undo()}>
+        "Undo"
+      </button>
+      <button disabled={not session.can_move} aria-busy={aim.hint.running} on.click={aim.hint()}>
+        "Hint"
+      </button>
+      <button class="primary" disabled={aim.forecast is none} on.click={aim.commit()}>
+        "Push it"
+      </button>
+    </div>
   </section>
 }
 
