@@ -54,6 +54,7 @@ main {
 }
 
 h1 {
+  margin: 0;
   font-size: 1.35rem;
   font-weight: 800;
   white-space: nowrap;

@@ -34,6 +34,11 @@ pub fn Duel.take_back(edit self) {
   @turns.truncate(last)
 }
 
+// The player's score at the start, and after each turn.
+pub fn Duel.score_history(self, player: Player) -> List<Int> {
+  [0] + @turns.map(turn => turn.after.pool.score(player))
+}
+
 // The hand to push with when the mover hasn't picked one. That's a free hand, or else the one that
 // has held on longest, leaving out any that's holding the column itself.
 pub fn Duel.spare_hand(self, column: Column?) -> Hand {

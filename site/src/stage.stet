@@ -5,6 +5,7 @@ import ./art/arms
 import ./art/balls
 import ./art/bathers { Mood }
 import ./art/brush { Pen }
+import ./art/confetti
 import ./art/forecast
 import ./art/garden
 import ./art/spray
@@ -57,6 +58,10 @@ fn goal_picture(seat_x: F64) -> Scene {
 }
 
 fn mood_of(player: Player) -> Mood {
+  if session.position.winner() is some(winner) {
+    return if player == winner { :delighted } else { :glum }
+  }
+
   if aim.forecast is some(turn) and turn.after.pool.score(player) < turn.before.pool.score(player) {
     return :worried
   }
@@ -82,6 +87,7 @@ fn paint(pen: Pen, extent: Extent, picture: Scene, time: F64) {
   for pose in picture.balls.filter(pose => pose.is_near()) { balls.draw(pen, pose) }
   water.draw_surface(pen, time)
   for pose in picture.hands { arms.draw_glove(pen, pose) }
+  if session.position.winner() is some(winner) { confetti.draw(pen, extent, winner, time) }
   if aim.forecast is some(turn) { forecast.draw_routes(pen, turn, time) }
   if session.playback is some(playback) { spray.draw(pen, playback.beat, progress_of(playback)) }
 }

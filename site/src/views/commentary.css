@@ -22,6 +22,7 @@ ol, ul { display: grid; gap: 0.45em; margin: 0; padding: 0 0 0 1.1em; }
 li { margin: 0; }
 ol { padding: 0; list-style: none; }
 ol li { position: relative; padding-left: 2em; }
+ol b { display: block; }
 
 /* These match the numbered stars over the pool. */
 ol li::before {

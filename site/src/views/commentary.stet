@@ -17,6 +17,9 @@ pub view Commentary() {
     } else if aim.forecast is some(turn) {
       <h2>"Looking ahead" <small class="touch-only">"Tap the column again to push"</small></h2>
       <Story turn={turn}/>
+    } else if session.position.is_over() and session.current.turns.last() is some(turn) {
+      <h2>"The last push"</h2>
+      <Story turn={turn}/>
     } else {
       <Prompt/>
     }

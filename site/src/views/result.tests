@@ -1,0 +1,60 @@
+import json
+import test_tabs { BrowserTab, css }
+import ../driving { accounts, open_page, painted, push, scores }
+import ../notation { moves }
+
+with test_tabs
+
+fn open_after(words: Str, rival: Str = "friend", first: Str = "coral") -> BrowserTab {
+  tab = open_page()
+  tab.store(
+    :local,
+    "duel",
+    "\{\"opponent\":\"{rival}\",\"first\":\"{first}\",\"moves\":{json.encode(moves(words))}}",
+  )
+  tab.reload()
+  tab
+}
+
+// The first player leads 15 to 7 in round 6, loses a full column, and ends behind by 11 to 21.
+const all_but_the_last =
+  "3a7 3a3 1b7 3b3 3c7 2c3 3a6 2a1 2a7 3a7 2a2 1a3 " + "2b2 1a5 2c2 1a3 1a7 1a4 1a2 2b4 1a6 1c7 1a3"
+
+test "the deeper collection wins once the twelfth round is over" {
+  tab = open_after(all_but_the_last)
+  expect tab.count(css(".banner")) == 0
+  push(tab, "2c1")
+  expect tab.texts(css(".banner > *")) == ["Plum wins!", "21 to 11"]
+  expect painted(tab, 2) == [:coral, :coral, :coral, :coral, :plum]
+  expect accounts(tab) == ["0 left · 5 under · 7 flown", "0 left · 7 under · 5 flown"]
+  tab.click("Column 6")
+  expect scores(tab) == ["11", "21"]
+}
+
+test "the chart follows each score" {
+  tab = open_after("{all_but_the_last} 2c1")
+  coral = tab.attribute(css("polyline.coral"), "points") else ""
+  plum = tab.attribute(css("polyline.plum"), "points") else ""
+  expect coral.starts_with("26,110 36,106")
+    and coral.contains("136,39 146,106")
+    and coral.ends_with("266,58")
+  expect plum.starts_with("26,110 36,110 46,106") and plum.ends_with("266,10")
+}
+
+test "a person who beats the page is told so" {
+  tab = open_after("{all_but_the_last} 2c1", rival: "swimmer", first: "plum")
+  expect tab.texts(css(".banner > *")) == ["You win!", "21 to 11"]
+}
+
+test "equal scores are a draw" {
+  tab = open_after(
+    "1a1 1a7 1a2 1a6 1a1 1a7 1a2 1a6 1a1 1a7 2a2 2a6 2a1 2a7 2a2 2a6 2a1 2a7 3a2 3a6 3a1 3a7 3a2 3a6"
+  )
+  expect tab.texts(css(".banner > *")) == ["It’s a draw!", "1 to 1"]
+}
+
+test "in the next game, the other player starts" {
+  tab = open_after("{all_but_the_last} 2c1")
+  tab.click("Play again")
+  expect scores(tab) == ["0", "0"] and tab.is_visible("Plum’s turn")
+}
