@@ -45,12 +45,20 @@ pub live objection: Text? = if @move is some(move) {
 
 fn is_in_stock(wanted: BallSize) -> Bool { session.shown_pool.stock(@player, wanted) > 0 }
 
-pub fn pick_size(wanted: BallSize) { @picked_size = wanted }
+pub fn pick_size(wanted: BallSize) {
+  if is_in_stock(wanted) { @picked_size = wanted }
+}
 
 pub fn pick_hand(wanted: Hand) { @picked_hand = wanted }
 
 pub fn point_at(target: Column?) {
   if session.can_move { @column = target }
+}
+
+// Enter presses the column that has the focus, so the focus has to follow the aim.
+pub fn focus_on(target: Column) {
+  point_at(target)
+  Window.focus("column-{target + 1}")
 }
 
 // The only move that can be made is the one whose forecast is showing.
@@ -68,7 +76,7 @@ pub action hint() {
   best = await session.move_of(:lifeguard) else return
   @picked_size = best.size
   @picked_hand = best.hand
-  @column = best.column
+  focus_on(best.column)
 }
 
 pub fn reset() {

@@ -1,0 +1,40 @@
+// The keyboard's shortcuts.
+import widgets/shortcuts { Command }
+import ./aim
+import ./pieces { BallSize, Column, Hand, column_count }
+import ./session
+
+pub type Action = step(Int) | size(BallSize) | hand(Hand) | put_down | hint | undo
+
+pub const commands: List<Command<Action>> = [
+  Command { id: :step(-1), label: "Aim left", keys: "left" },
+  Command { id: :step(1), label: "Aim right", keys: "right" },
+  Command { id: :size(:small), label: "Small ball", keys: "s" },
+  Command { id: :size(:medium), label: "Medium ball", keys: "m" },
+  Command { id: :size(:large), label: "Large ball", keys: "l" },
+  Command { id: :hand(0), label: "Hand A", keys: "a" },
+  Command { id: :hand(1), label: "Hand B", keys: "b" },
+  Command { id: :hand(2), label: "Hand C", keys: "c" },
+  Command { id: :put_down, label: "Stop aiming", keys: "escape" },
+  Command { id: :hint, label: "Hint", keys: "h" },
+  Command { id: :undo, label: "Undo", keys: "u" },
+]
+
+var listener = shortcuts.Listener()
+
+pub fn handle(event: KeyEvent) {
+  match @listener.press(event, commands) else return {
+    :step(distance) => aim.focus_on(next_column(distance))
+    :size(size) => aim.pick_size(size)
+    :hand(hand) => aim.pick_hand(hand)
+    :put_down => aim.reset()
+    :hint => aim.hint()
+    :undo => session.undo()
+  }
+}
+
+// Aiming starts in the middle, and wraps round at the walls.
+fn next_column(distance: Int) -> Column {
+  aimed = aim.column else return column_count / 2
+  (aimed + distance).floor_mod(column_count)
+}

@@ -1,0 +1,42 @@
+import test_tabs { wait }
+import ./driving { gauges, open_for_two, scores, wait_for_calm }
+
+with test_tabs
+
+test "a move can be made and taken back from the keyboard" {
+  tab = open_for_two()
+  for key in ["right", "right", "l", "c"] { tab.press(key) }
+  expect tab.is_visible("Coral’s hand C pushes a large ball into column 5.")
+  tab.press("enter")
+  wait_for_calm(tab)
+  expect gauges(tab)[4] == "3 / 5" and scores(tab) == ["1", "0"]
+  tab.press("u")
+  expect scores(tab) == ["0", "0"]
+}
+
+test "Enter makes the move that a hint lined up" {
+  tab = open_for_two()
+  tab.press("h")
+  wait(1s)
+  tab.press("enter")
+  expect scores(tab) == ["1", "0"]
+}
+
+test "Enter never makes a move whose forecast isn't showing" {
+  tab = open_for_two()
+  tab.press("left")
+  if each(true, false) { tab.hover("Column 1") } else { tab.press("escape") }
+  tab.press("enter")
+  expect scores(tab) == ["0", "0"]
+  expect tab.is_visible("Coral’s hand A pushes a small ball into column 4.")
+}
+
+test "keys do nothing to the game while the rules are open" {
+  tab = open_for_two()
+  tab.click("Column 1")
+  tab.click("Rules")
+  expect tab.is_visible("How to play")
+  tab.press("u")
+  tab.press("escape")
+  expect not tab.is_visible("How to play") and scores(tab) == ["1", "0"]
+}
