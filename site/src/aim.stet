@@ -3,6 +3,7 @@ import ./game { Turn }
 import ./pieces { BallSize, Column, Hand, Player }
 import ./pool { Move }
 import ./session
+import ./sounds
 import ./story
 
 var picked_size = BallSize.small
@@ -64,6 +65,7 @@ pub fn focus_on(target: Column) {
 // The only move that can be made is the one whose forecast is showing.
 pub fn commit() {
   turn = @forecast else return
+  sounds.wake()
   session.play(turn.move)
   reset()
 }

@@ -1,5 +1,5 @@
 import test_tabs { css, wait }
-import ./driving { accounts, gauges, open_for_two, painted, push, scores }
+import ./driving { accounts, gauges, open_for_two, open_page, painted, push, scores }
 
 with test_tabs
 
@@ -51,4 +51,12 @@ test "a double click pushes one ball" {
   tab.double_click("Column 4")
   wait(2s)
   expect scores(tab) == ["1", "0"]
+}
+
+test "the sound stays off after a reload" {
+  tab = open_page()
+  expect tab.attribute("Sound", "aria-pressed") == "true"
+  tab.click("Sound")
+  tab.reload()
+  expect tab.attribute("Sound", "aria-pressed") == "false"
 }

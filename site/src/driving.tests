@@ -1,5 +1,5 @@
 // Steps and questions that the page tests share.
-import test_tabs { BrowserTab, becomes_true, css, open_tab, role, wait }
+import test_tabs { BrowserTab, css, open_tab, role, wait }
 import ./notation { moves }
 import ./pieces { Player, letter_of }
 
@@ -35,7 +35,12 @@ pub fn push(tab: BrowserTab, words: Str) {
 }
 
 pub fn wait_for_calm(tab: BrowserTab) {
-  expect becomes_true(30s, () => tab.attribute(css(".stage"), "aria-busy") == "false")
+  for _ in 0..60 {
+    if tab.attribute(css(".stage"), "aria-busy") == "false" { return }
+    wait(500ms)
+  }
+
+  panic("the pool never calmed down")
 }
 
 pub fn scores(tab: BrowserTab) -> List<Text> { tab.texts(css(".points")) }

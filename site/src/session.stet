@@ -8,6 +8,7 @@ import ./opponent { Opponent }
 import ./pieces { Player }
 import ./pool { Move }
 import ./saving
+import ./sounds
 
 pub data Playback { turn: Turn, beat: Beat, started: MonotonicTime }
 
@@ -54,10 +55,12 @@ action show(turn: Turn) {
   if not @current.is_person(turn.before.mover) { sequence.insert(0, reach_for(turn)) }
   for beat in sequence {
     @playback = Playback { turn, beat, started: Clock.monotonic() }
+    sounds.play(beat)
     await sleep(beat.kind.length)
   }
 
   @playback = none
+  if turn.after.is_over() { sounds.fanfare() }
 }
 
 task answer {

@@ -1,6 +1,7 @@
 // The buttons in the top bar, and the dialogs that they open.
 import icons { Icon }
 import widgets/tooltips { Tooltips }
+import ../sounds
 import ./new_game { NewGame }
 import ./rules { Rules }
 
@@ -9,6 +10,14 @@ pub view Tools() {
   var is_setting_up = false
 
   <div class="tools">
+    <button
+      aria-label="Sound"
+      aria-pressed={sounds.is_on}
+      data-tip={if sounds.is_on { "Mute" } else { "Unmute" }}
+      on.click={sounds.toggle()}
+    >
+      <Icon name={if sounds.is_on { icons.volume_2 } else { icons.volume_x }}/>
+    </button>
     <button aria-label="Rules" data-tip="Rules and keys" on.click={@shows_rules = true}>
       <Icon name={icons.book_open}/><span>"Rules"</span>
     </button>
