@@ -60,3 +60,18 @@ test "the sound stays off after a reload" {
   tab.reload()
   expect tab.attribute("Sound", "aria-pressed") == "false"
 }
+
+test "the pool and its panels fit the screen, and don't overlap" {
+  tab = open_page()
+  (width, height) = each((320, 640), (390, 760), (844, 390), (820, 1180), (1024, 768), (1920, 1080))
+  tab.resize(width, height)
+  expect not tab.overflows_horizontally(css("html"))
+  pool = tab.bounding_box(css("#columns"))
+  expect pool.y + pool.height <= F64(height) + 1.0
+  expect tab.bounding_boxes(css(".panel")).all(panel => not panel.overlaps(pool))
+}
+
+test "random clicks and reloads never break the page" {
+  set_time_limit(120s)
+  open_page().run_random_steps(80)
+}

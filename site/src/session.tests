@@ -56,3 +56,19 @@ test "undo takes back a push and the page's answer, however far they've got" {
   tab.reload()
   expect gauges(tab) == before
 }
+
+test "a whole game can be played against the page" {
+  set_time_limit(180s)
+  tab = open_page()
+  tab.resize(390, 760)
+  start_game(tab, "Lifeguard")
+  for round in 1..=12 {
+    expect tab.texts(css(".round b")) == ["{round}"]
+    tab.click("Hint")
+    wait(100ms)
+    tab.click("Push it")
+    wait_for_calm(tab)
+  }
+
+  expect tab.count(css(".banner")) == 1 and accounts(tab).all(text => text.starts_with("0 left"))
+}
