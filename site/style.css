@@ -110,7 +110,7 @@ canvas {
 }
 
 /* On a wide screen the picture fills the window, and the panels stand on each side of the pool. */
-@media (min-width: 46rem) and (min-aspect-ratio: 5 / 4) {
+@media (min-width: 46rem) and (orientation: landscape) {
   main { --unit: min((100vw - 2 * clamp(11.5rem, 21vw, 30rem)) / 720, max(100dvh - var(--top-height), 19rem) / 680); }
   .top { grid-template: "title scores tools" auto / 1fr auto 1fr; height: var(--top-height); }
 
@@ -119,9 +119,12 @@ canvas {
     position: absolute;
     top: calc(100% - 380 * var(--unit));
     width: min(50% - 360 * var(--unit) - 2em, 20em);
-    max-height: calc(368 * var(--unit));
+    max-height: calc(100% - 24 * var(--unit));
     margin: 0;
     overflow-y: auto;
+
+    /* A panel that outgrows the ground, as for a long chain, rises into the sky. */
+    translate: 0 min(0px, 368 * var(--unit) - 100%);
   }
 
   .stage { height: max(100dvh - var(--top-height), 19rem); }

@@ -69,6 +69,8 @@ test "the pool and its panels fit the screen, and don't overlap" {
   pool = tab.bounding_box(css("#columns"))
   expect pool.y + pool.height <= F64(height) + 1.0
   expect tab.bounding_boxes(css(".panel")).all(panel => not panel.overlaps(pool))
+  last_button = tab.bounding_box("Push it")
+  expect last_button.y + last_button.height <= F64(height)
 }
 
 test "random clicks and reloads never break the page" {

@@ -41,6 +41,6 @@ ol li::before {
   .touch-only { display: none; }
 }
 
-@media (min-width: 46rem) and (min-aspect-ratio: 5 / 4) {
+@media (min-width: 46rem) and (orientation: landscape) {
   .commentary { left: var(--beside-pool); }
 }

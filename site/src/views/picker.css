@@ -7,7 +7,7 @@
 
 .actions { grid-area: 3 / 1 / auto / -1; }
 .actions button { padding-inline: 0; font-size: 0.92em; font-weight: 700; }
-.actions .primary:enabled { border-color: var(--strong); background: var(--strong); }
+.actions .primary { border-color: var(--strong); background: var(--strong); }
 
 .choice {
   display: grid;
@@ -45,7 +45,14 @@
 .hand { display: flex; align-items: center; color: var(--shade); font-size: 1.15em; font-weight: 800; }
 .hand :global(svg) { width: 1.35em; height: 1.35em; }
 
-@media (min-width: 46rem) and (min-aspect-ratio: 5 / 4) {
+@media (min-width: 46rem) and (orientation: landscape) {
   .picker { right: var(--beside-pool); grid-template: none / 100%; grid-auto-flow: row; }
   .actions { grid-area: auto; margin-top: 0.3em; }
+}
+
+/* A phone on its side has no room for the headings. */
+@media (min-width: 46rem) and (max-height: 32rem) {
+  .picker { gap: 0.3em; padding: 0.5em; font-size: 0.75rem; }
+  h2 { display: none; }
+  .choice { padding: 0; }
 }
