@@ -1,18 +1,11 @@
 // The canvas, and the loop that paints it.
 import browser
 import ./aim
-import ./art/arms
-import ./art/balls
-import ./art/bathers { Mood }
 import ./art/brush { Pen }
-import ./art/confetti
-import ./art/forecast
-import ./art/garden
 import ./art/spray
-import ./art/water
 import ./layout { Extent, bottom_y, columns_width }
 import ./motion
-import ./pieces { Player }
+import ./painting { paint }
 import ./scene { Scene }
 import ./session { Playback }
 
@@ -37,6 +30,7 @@ fn animate(canvas: HTMLCanvasElement) {
     share = if wants_stillness() { 1.0 } else { 1.0 - (eagerness * (last_time - time)).exp() }
     picture = (last_picture else goal).toward(goal, share)
     paint(pen, extent, picture, if wants_stillness() { 0.0 } else { time })
+    if session.playback is some(playback) { spray.draw(pen, playback.beat, progress_of(playback)) }
     last_picture = picture
     last_time = time
   }
@@ -55,41 +49,6 @@ fn goal_picture(seat_x: F64) -> Scene {
 
   if aim.forecast is some(turn) { return motion.aiming(turn, seat_x) }
   scene.at_rest(session.shown_pool, seat_x)
-}
-
-fn mood_of(player: Player) -> Mood {
-  if session.position.winner() is some(winner) {
-    return if player == winner { :delighted } else { :glum }
-  }
-
-  if aim.forecast is some(turn) and turn.after.pool.score(player) < turn.before.pool.score(player) {
-    return :worried
-  }
-
-  if session.is_thinking and player == :plum { return :thinking }
-  playback = session.playback else return :calm
-  beat = playback.beat
-  match beat.kind {
-    :reach | :push => :calm
-    :strain => :worried
-    :burst => if beat.to.score(player) < beat.from.score(player) { :glum } else { :delighted }
-  }
-}
-
-fn paint(pen: Pen, extent: Extent, picture: Scene, time: F64) {
-  garden.draw(pen, extent, time)
-  for player in Player.all { bathers.draw_chair(pen, picture, player) }
-  water.draw_basin(pen, time)
-  if aim.forecast is some(turn) { forecast.draw_lanes(pen, turn) }
-  for pose in picture.balls.filter(pose => not pose.is_near()) { balls.draw(pen, pose) }
-  for pose in picture.hands { arms.draw_arm(pen, picture, pose, time) }
-  for player in Player.all { bathers.draw(pen, picture, player, mood_of(player), time) }
-  for pose in picture.balls.filter(pose => pose.is_near()) { balls.draw(pen, pose) }
-  water.draw_surface(pen, time)
-  for pose in picture.hands { arms.draw_glove(pen, pose) }
-  if session.position.winner() is some(winner) { confetti.draw(pen, extent, winner, time) }
-  if aim.forecast is some(turn) { forecast.draw_routes(pen, turn, time) }
-  if session.playback is some(playback) { spray.draw(pen, playback.beat, progress_of(playback)) }
 }
 
 // Matches the canvas to the screen's pixels, and lines the picture up with the columns' buttons.
