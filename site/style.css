@@ -49,7 +49,7 @@ main {
 
 .tools { display: flex; grid-area: tools; justify-content: end; gap: 0.25rem; }
 
-@media (max-width: 60rem) {
+@media (max-width: 66rem) {
   .tools span { display: none; }
 }
 

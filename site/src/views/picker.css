@@ -5,7 +5,7 @@
 
 .choices, .actions { display: grid; grid-template-columns: repeat(3, minmax(0, 1fr)); gap: 0.3em; }
 
-.actions { grid-area: 3 / 1 / auto / -1; }
+.actions { grid-area: 3 / 1 / auto / -1; grid-template-columns: repeat(3, auto); }
 .actions button { padding-inline: 0; font-size: 0.92em; font-weight: 700; }
 .actions .primary { border-color: var(--strong); background: var(--strong); }
 
