@@ -124,8 +124,7 @@ pub fn Pool.settle(edit self) -> List<Escape> {
 
   // A ball keeps its place unless its own column escapes.
   claim every column: Column {
-    (any escape in result { escape.column == column })
-      or is_top_of(old @columns[column], @columns[column])
+    has_escaped(result, column) or is_top_of(old @columns[column], @columns[column])
   }
 
   claim @supply == old @supply
@@ -144,6 +143,10 @@ pub fn Pool.settle(edit self) -> List<Escape> {
 
 spec fn columns_in_use(columns: [List<Ball>]) -> Int { columns.count(balls => balls.size > 0) }
 
+spec fn has_escaped(escapes: [Escape], column: Column) -> Bool {
+  any escape in escapes { escape.column == column }
+}
+
 spec fn is_top_of(top: [Ball], balls: [Ball]) -> Bool {
   top.size <= balls.size and every row, ball in top { balls[row] == ball }
 }
@@ -161,6 +164,9 @@ fn Pool.first_overloaded(self) -> Column? {
 fn Pool.escape(edit self, column: Column) {
   proved require @lift(column) > @grip(column)
   claim columns_in_use(@columns) < columns_in_use(old @columns)
+  claim every other: Column {
+    other == column or is_top_of(old @columns[other], @columns[other])
+  }
 
   while @columns[column].pop() is some(ball) {
     invariant columns_in_use(@columns) - Int(@columns[column].size > 0)
