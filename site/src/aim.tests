@@ -76,3 +76,12 @@ test "a hint lines up a move, and leaves the making of it to the person" {
   wait_for_calm(tab)
   expect gauges(tab) == hinted and scores(tab) == ["1", "0"] and tab.is_disabled("Push it")
 }
+
+test "a hint that's still being worked out is dropped when the position changes" {
+  tab = open_for_two()
+  push(tab, "1a1")
+  tab.click("Hint")
+  tab.click("Undo")
+  wait(2s)
+  expect tab.is_disabled("Push it") and tab.is_visible("Coral’s turn")
+}

@@ -53,10 +53,14 @@ pub fn painted(tab: BrowserTab, column: Int) -> List<Player> {
   canvas = tab.bounding_box(css("canvas"))
   button = tab.bounding_box("Column {column}")
   unit = button.width / 88.0
-  [0.0, 1.0, 2.0, 3.0, 4.0].filter_map(row => {
+  rows = [0.0, 1.0, 2.0, 3.0, 4.0].map(row => {
     y = canvas.height - (363.0 - 62.0 * row) * unit
     owner_around(tab, button.x - canvas.x + 44.0 * unit, y, 17.0 * unit)
   })
+
+  owners = rows.filter_map(owner => owner)
+  expect rows[..owners.size].all(owner => owner is not none)
+  owners
 }
 
 // It takes several samples, since any one may fall on a stripe.

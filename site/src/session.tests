@@ -51,6 +51,8 @@ test "undo takes back a push and the page's answer, however far they've got" {
   tab.click("Column 4")
   wait(each(100ms, 800ms, 1500ms, 6s))
   tab.click("Undo")
+  wait(600ms)
+  expect gauges(tab) == before and tab.is_visible("Your turn")
   wait(5s)
   expect gauges(tab) == before and tab.is_visible("Your turn")
   tab.reload()
