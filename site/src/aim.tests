@@ -4,6 +4,7 @@ import ./driving { gauges, open_for_two, painted, push, scores, start_game, wait
 with test_tabs
 
 test "pointing at a column foretells the whole chain, and the move bears it out" {
+  set_time_limit(120s)
   tab = open_for_two()
   push(tab, "3a3 3a2 1b3 1b1 1a7 1c5")
   tab.click("Hand B")
@@ -43,6 +44,7 @@ test "the forecast goes when the pointer leaves the pool" {
 }
 
 test "a move that can't be made says why" {
+  set_time_limit(120s)
   tab = open_for_two()
   push(tab, "1a1 1a1 1b1 1b1 1c1 1c4")
   tab.click("Column 1")

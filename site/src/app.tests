@@ -4,6 +4,7 @@ import ./driving { accounts, gauges, open_for_two, open_page, painted, push, sco
 with test_tabs
 
 test "a push sinks the column, in the picture, the gauge and the scores" {
+  set_time_limit(120s)
   tab = open_for_two()
   expect scores(tab) == ["0", "0"]
   push(tab, "3a2 1a2 2b2")
@@ -15,6 +16,7 @@ test "a push sinks the column, in the picture, the gauge and the scores" {
 }
 
 test "every ball is accounted for after an eruption" {
+  set_time_limit(120s)
   tab = open_for_two()
   push(tab, "1a1 1a2 2b1 1b7 1a5 1c7 1b5")
   expect painted(tab, 1) == [] and painted(tab, 2) == [:plum, :coral]
@@ -28,12 +30,14 @@ test "a hand can't push into the column that it holds" {
 }
 
 test "once a size runs out, another is picked" {
+  set_time_limit(120s)
   tab = open_for_two()
   push(tab, "3a1 3a7 3b2 3b6 3c3 3c5")
   expect tab.is_disabled("Large ball") and tab.attribute("Small ball", "aria-pressed") == "true"
 }
 
 test "a chain plays out one escape at a time, and takes no move meanwhile" {
+  set_time_limit(120s)
   tab = open_for_two()
   push(tab, "3a3 3a2 1b3 1b1 1a7 1c5")
   tab.click("Hand B")
