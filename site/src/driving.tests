@@ -1,4 +1,5 @@
 // Steps and questions that the page tests share.
+import json
 import test_tabs { BrowserTab, css, open_tab, role, wait }
 import ./notation { moves }
 import ./pieces { Player, letter_of }
@@ -17,6 +18,18 @@ pub fn open_for_two() -> BrowserTab {
   tab
 }
 
+// A page that finds these moves in its save.
+pub fn open_after(words: Str, rival: Str = "friend", first: Str = "coral") -> BrowserTab {
+  tab = open_page()
+  tab.store(
+    :local,
+    "duel",
+    "\{\"opponent\":\"{rival}\",\"first\":\"{first}\",\"moves\":{json.encode(moves(words))}}",
+  )
+  tab.reload()
+  tab
+}
+
 pub fn start_game(tab: BrowserTab, rival: Str, first: Str = "Coral") {
   tab.click("New game")
   tab.click(role(:radio, rival))
@@ -32,6 +45,12 @@ pub fn push(tab: BrowserTab, words: Str) {
     tab.click("Column {move.column + 1}")
     wait_for_calm(tab)
   }
+}
+
+pub fn take_hint(tab: BrowserTab) {
+  tab.click("Hint")
+  wait(100ms)
+  tab.click("Push it")
 }
 
 pub fn wait_for_calm(tab: BrowserTab) {

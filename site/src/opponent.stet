@@ -15,6 +15,11 @@ pub table Opponent | label: Str  | foresight: Int? | about: Str {
   friend           | "Friend"    | none            | "Takes turns on this screen."
 }
 
+// A hint comes from the Lifeguard, so nobody may look further ahead.
+claim every other: Opponent {
+  (other.foresight else 0) <= (Opponent.lifeguard.foresight else 0)
+}
+
 // The seed decides between moves that are equally good. There's no move once the game is over.
 pub fn choose(position: Game, foresight: Int, seed: Int = 0) -> Move? {
   var moves = distinct_moves(position), rng = random.new(seed)

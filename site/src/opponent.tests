@@ -40,6 +40,29 @@ test "it's as good when it looks three or four pushes ahead" {
   for turns in [19, 20, 21] { expect_best_move(after_picks(rng.bytes(turns)), 4) }
 }
 
+// After these moves it's Plum's turn, and no move is best at two foresights.
+pub const crossroads = "2c4 1c7 2a1 1a3 2b5 1b6 2a4 1c1 3c6 1b5 3b1"
+
+pub fn best_at_crossroads(foresight: Int) -> List<Move> {
+  notation.moves(["2c3 3c3", "2c2 3c2", "3c5", "2b7 3b7"][foresight - 1])
+}
+
+// Whether no other move does better, for someone who looks so many pushes ahead.
+pub fn is_best(turn: Turn, foresight: Int) -> Bool {
+  -outlook(turn.after, foresight - 1, -unbounded, unbounded)
+    == outlook(turn.before, foresight, -unbounded, unbounded)
+}
+
+test "at the crossroads, each foresight has best moves of its own" {
+  set_time_limit(120s)
+  (position, foresight) = (played(crossroads), each(1..=4))
+  legal = position.legal_moves()
+  values = legal.map(move => -slow_outlook(try_out(position, move).after, foresight - 1))
+  for index, move in legal {
+    expect (values[index] == values.max()) == best_at_crossroads(foresight).has(move)
+  }
+}
+
 test "it gives up a column when the end of the chain costs its rival more" {
   // Coral's last hand on column 1 holds down two balls. Next to them, one hand holds three of
   // Plum's.

@@ -1,7 +1,19 @@
-import test_tabs { css }
+import test_tabs { BrowserTab, css }
 import ./driving { accounts, open_for_two, open_page, painted, push, scores, wait_for_calm }
 
 with test_tabs
+
+fn save_of(tab: BrowserTab) -> SavedDuel {
+  json.decode<SavedDuel>(tab.stored(:local, "duel") else panic("nothing was saved"))
+}
+
+pub fn saved_moves(tab: BrowserTab) -> List<Move> { save_of(tab).moves }
+
+// Takes the game to another position, and keeps its opponent.
+pub fn reload_with(tab: BrowserTab, moves: [Move]) {
+  tab.store(:local, "duel", json.encode(SavedDuel { ..save_of(tab), moves }))
+  tab.reload()
+}
 
 test "a reload keeps the game" {
   tab = open_for_two()

@@ -1,5 +1,6 @@
 import test_tabs { css, wait }
-import ./driving { accounts, gauges, open_page, push, scores, start_game, wait_for_calm }
+import ./driving { accounts, gauges, open_page, push, scores, start_game, take_hint, wait_for_calm }
+import ./game { Game }
 
 with test_tabs
 
@@ -66,11 +67,19 @@ test "a whole game can be played against the page" {
   start_game(tab, "Lifeguard")
   for round in 1..=12 {
     expect tab.texts(css(".round b")) == ["{round}"]
-    tab.click("Hint")
-    wait(100ms)
-    tab.click("Push it")
+    take_hint(tab)
     wait_for_calm(tab)
   }
 
   expect tab.count(css(".banner")) == 1 and accounts(tab).all(text => text.starts_with("0 left"))
+
+  // Every hint and every answer was a best move for someone who looks two rounds ahead.
+  var replayed = Game(:coral)
+  for move in saving.saved_moves(tab) {
+    turn = replayed.play(move)
+    expect opponent.is_best(turn, 4)
+    replayed = turn.after
+  }
+
+  expect replayed.is_over()
 }

@@ -1,20 +1,7 @@
-import json
-import test_tabs { BrowserTab, css }
-import ../driving { accounts, open_page, painted, push, scores }
-import ../notation { moves }
+import test_tabs { css }
+import ../driving { accounts, open_after, painted, push, scores }
 
 with test_tabs
-
-fn open_after(words: Str, rival: Str = "friend", first: Str = "coral") -> BrowserTab {
-  tab = open_page()
-  tab.store(
-    :local,
-    "duel",
-    "\{\"opponent\":\"{rival}\",\"first\":\"{first}\",\"moves\":{json.encode(moves(words))}}",
-  )
-  tab.reload()
-  tab
-}
 
 // The first player leads 15 to 7 in round 6, loses a full column, and ends behind by 11 to 21.
 const all_but_the_last =
