@@ -45,3 +45,15 @@ test "a save is followed only as far as its moves are legal" {
   tab.reload()
   expect scores(tab) == ["2", "1"] and tab.texts(css(".round b")) == ["2"]
 }
+
+test "the game goes on while storage is full, and is saved whole once there's room" {
+  set_time_limit(120s)
+  tab = open_for_two()
+  tab.set_storage_full(true)
+  push(tab, "3a2")
+  expect scores(tab) == ["1", "0"] and saved_moves(tab).is_empty()
+  tab.set_storage_full(false)
+  push(tab, "1a2")
+  tab.reload()
+  expect scores(tab) == ["2", "1"]
+}
