@@ -1,6 +1,7 @@
 // Turns, rounds and who wins.
 import ./pieces { BallSize, Player, column_count, hands_each, round_count }
 import ./pool { Escape, Move, Pool, Refusal }
+import ./rulebook
 
 pub type Game { pub readonly pool: Pool, pub readonly mover: Player, turns_taken: Int }
   // There's no such thing as a game in the middle of an eruption.
@@ -18,7 +19,11 @@ pub fn Turn.pool_after(self, escaped: Size) -> Pool {
 
 pub fn Game.new(first: Player) -> Game { Game { pool: Pool(), mover: first, turns_taken: 0 } }
 
-pub fn Game.is_over(self) -> Bool { @turns_taken == 2 * round_count }
+pub fn Game.is_over(self) -> Bool {
+  claim result == (@turns_taken == 24) and result == @pool.supply.is_empty()
+
+  @turns_taken == 2 * round_count
+}
 
 pub fn Game.round(self) -> Int { min(@turns_taken / 2 + 1, round_count) }
 
@@ -34,7 +39,7 @@ pub fn Game.play(self, move: Move) -> Turn {
   }
 
   claim if succeeds {
-    every escape in result.escapes { escape.lift() > escape.grip() }
+    every escape in result.escapes { rulebook.is_overloaded(escape.before, escape.column) }
   }
 
   if @refusal(move) is some(reason) { fail reason }
@@ -60,12 +65,18 @@ pub fn Game.legal_moves(self) -> List<Move> {
 }
 
 // How far ahead the player is, which is negative for one who's behind.
-pub fn Game.lead(self, player: Player) -> Int { @pool.score(player) - @pool.score(player.rival()) }
+pub fn Game.lead(self, player: Player) -> Int {
+  spec margin = rulebook.score(@pool, :coral) - rulebook.score(@pool, :plum)
+  claim result == if player == :coral { margin } else { -margin }
+
+  @pool.score(player) - @pool.score(player.rival())
+}
 
 // This is none for a draw, and while the game is going on.
 pub fn Game.winner(self) -> Player? {
-  claim (result == :coral) == (@is_over() and @pool.score(:coral) > @pool.score(:plum))
-  claim (result == :plum) == (@is_over() and @pool.score(:plum) > @pool.score(:coral))
+  spec margin = rulebook.score(@pool, :coral) - rulebook.score(@pool, :plum)
+  claim (result == :coral) == (@is_over() and margin > 0)
+  claim (result == :plum) == (@is_over() and margin < 0)
 
   if not @is_over() { return none }
   Player.all.first_where(player => @lead(player) > 0)

@@ -4,6 +4,7 @@ import ./pieces {
   Ball, BallSize, Column, Hand, Player, all_balls, column_count, grip_of_hand, hands_each,
   pool_depth,
 }
+import ./rulebook
 
 pub data Move { size: BallSize, hand: Hand, column: Column }
 pub Move is Json
@@ -43,10 +44,16 @@ pub fn Pool.holds_of(self, player: Player) -> [Column?] { @holds[Int(player)] }
 
 pub fn Pool.held_by(self, player: Player, hand: Hand) -> Column? { @holds[Int(player)][hand] }
 
-pub fn Pool.lift(self, column: Column) -> Int { @columns[column].sum(ball => ball.size.lift) }
+pub fn Pool.lift(self, column: Column) -> Int {
+  claim result == rulebook.lift(self, column)
+
+  @columns[column].sum(ball => ball.size.lift)
+}
 
 // Every hand on a column helps to hold it, whoever the hand belongs to.
 pub fn Pool.grip(self, column: Column) -> Int {
+  claim result == rulebook.grip(self, column)
+
   grip_of_hand * @holds.sum(hands => hands.count(held => held == column))
 }
 
@@ -56,6 +63,9 @@ pub fn Pool.stock(self, player: Player, size: BallSize) -> Int {
 
 // A ball scores its depth, from 1 at the surface to 5 on the floor.
 pub fn Pool.score(self, player: Player) -> Int {
+  claim result == rulebook.score(self, player)
+  claim never panics
+
   var points = 0
   for balls in @columns {
     for row, ball in balls {
@@ -105,7 +115,7 @@ pub fn Pool.push(edit self, player: Player, move: Move) {
 
 // Whether every column's grip is a match for its lift.
 pub spec fn Pool.is_calm(self) -> Bool {
-  every column: Column { @lift(column) <= @grip(column) }
+  every column: Column { not rulebook.is_overloaded(self, column) }
 }
 
 // One link in a chain of escapes, with the pool as it was just before.
@@ -118,7 +128,7 @@ pub fn Escape.grip(self) -> Int { @before.grip(@column) }
 pub fn Pool.settle(edit self) -> List<Escape> {
   claim terminates
   claim @is_calm()
-  claim every escape in result { escape.lift() > escape.grip() }
+  claim every escape in result { rulebook.is_overloaded(escape.before, escape.column) }
 
   claim if old @is_calm() { result.is_empty() and identical(self, old self) }
 
