@@ -1,13 +1,16 @@
 // Turns, rounds and who wins.
-import ./pieces { BallSize, Player, column_count, hands_each, round_count }
+import ./pieces { BallSize, Column, Player, column_count, hands_each, round_count }
 import ./pool { Escape, Move, Pool, Refusal }
 import ./rulebook
 
 pub type Game { pub readonly pool: Pool, pub readonly mover: Player, turns_taken: Int }
   // There's no such thing as a game in the middle of an eruption.
   claim @pool.is_calm()
+  claim rulebook.are_hands_on_balls(@pool)
   // The twelfth round uses up the last two balls.
   claim @turns_taken >= 0 and @turns_taken + @pool.supply.size == 2 * round_count
+  // The mover is never the one who has run out of balls first.
+  claim 0 <= rulebook.balls_left(@pool, @mover) - rulebook.balls_left(@pool, @mover.rival()) <= 1
 
 // A move, and all that comes of it.
 pub data Turn { before: Game, move: Move, escapes: List<Escape>, after: Game }
@@ -17,7 +20,16 @@ pub fn Turn.pool_after(self, escaped: Size) -> Pool {
   @escapes.get(escaped)?.before else @after.pool
 }
 
-pub fn Game.new(first: Player) -> Game { Game { pool: Pool(), mover: first, turns_taken: 0 } }
+pub fn Game.new(first: Player) -> Game {
+  claim rulebook.is_start(result.pool) and result.mover == first
+
+  start = Pool()
+  prove every player: Player { rulebook.balls_left(start, player) == 12 } by {
+    rulebook.sizes_add_up(start.supply.filter(ball => ball.owner == player))
+  }
+
+  Game { pool: start, mover: first, turns_taken: 0 }
+}
 
 pub fn Game.is_over(self) -> Bool {
   claim result == (@turns_taken == 24) and result == @pool.supply.is_empty()
@@ -33,6 +45,7 @@ pub fn Game.refusal(self, move: Move) -> Refusal? { @pool.refusal(@mover, move) 
 // they foresee is what happens.
 pub fn Game.play(self, move: Move) -> Turn {
   claim fails == (@refusal(move) is not none)
+  claim succeeds == rulebook.allows(@pool, @mover, move)
   claim if @is_over() { fails }
   claim if succeeds {
     result.after.mover != @mover and result.after.turns_taken == @turns_taken + 1
@@ -51,10 +64,25 @@ pub fn Game.play(self, move: Move) -> Turn {
 }
 
 pub fn Game.legal_moves(self) -> List<Move> {
+  claim every move: Move { result.has(move) == rulebook.allows(@pool, @mover, move) }
+
+  // Nobody is ever left without a move.
+  claim result.is_empty() == @is_over()
+
+  if not @is_over() {
+    proof there_is_a_move(self)
+  }
+
   var moves = List<Move>()
-  for size in BallSize.all {
+  for index, size in BallSize.all {
+    invariant lists_moves_before(self, moves, index, 0, 0)
+
     for hand in 0..hands_each {
+      invariant lists_moves_before(self, moves, index, hand, 0)
+
       for column in 0..column_count {
+        invariant lists_moves_before(self, moves, index, hand, column)
+
         move = Move { size, hand, column }
         if @refusal(move) is none { moves.push(move) }
       }
@@ -62,6 +90,30 @@ pub fn Game.legal_moves(self) -> List<Move> {
   }
 
   moves
+}
+
+spec fn lists_moves_before(game: Game, moves: [Move], size: Int, hand: Int, column: Int) -> Bool {
+  every move: Move {
+    is_done = Int(move.size) < size
+      or (Int(move.size) == size
+        and (move.hand < hand or (move.hand == hand and move.column < column)))
+    moves.has(move) == (is_done and rulebook.allows(game.pool, game.mover, move))
+  }
+}
+
+// The mover has a ball, and hand A can be holding only one of the columns that have room.
+proof fn there_is_a_move(game: Game) {
+  require not game.is_over()
+  claim any move: Move { rulebook.allows(game.pool, game.mover, move) }
+
+  prove rulebook.balls_left(game.pool, game.mover) > 0
+
+  if game.pool.supply.first_where(ball => ball.owner == game.mover) is some(ball) {
+    pool.there_is_room(game.pool, game.pool.held_by(game.mover, 0))
+    prove any column: Column {
+      rulebook.allows(game.pool, game.mover, Move { size: ball.size, hand: 0, column })
+    }
+  }
 }
 
 // How far ahead the player is, which is negative for one who's behind.

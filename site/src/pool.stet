@@ -23,6 +23,7 @@ pub type Pool {
 }
   claim @columns.size == column_count
   claim every balls in @columns { balls.size <= pool_depth }
+  claim @supply.size + @columns.sum(balls => balls.size) + @flown.size == 24
   // Every ball is accounted for. None is lost, doubled, made up or changed into another.
   claim every ball: Ball {
     copies(@supply, ball) + @columns.sum(balls => copies(balls, ball)) + copies(@flown, ball)
@@ -31,7 +32,19 @@ pub type Pool {
 
 spec fn copies(balls: [Ball], wanted: Ball) -> Int { balls.count(ball => ball == wanted) }
 
+// No two balls are alike, so each is in exactly one place.
+claim every ball in all_balls { copies(all_balls, ball) == 1 }
+
+// There are too few balls to fill six columns.
+pub proof fn there_is_room(pool: Pool, apart_from: Column?) {
+  claim any column: Column {
+    column != apart_from and pool.columns[column].size < pool_depth
+  }
+}
+
 pub fn Pool.new() -> Pool {
+  claim rulebook.is_start(result)
+
   Pool {
     supply: all_balls,
     columns: List.filled(column_count, List<Ball>()),
@@ -77,6 +90,9 @@ pub fn Pool.score(self, player: Player) -> Int {
 }
 
 pub fn Pool.refusal(self, player: Player, move: Move) -> Refusal? {
+  claim (result is none) == rulebook.allows(self, player, move)
+  claim if result is some(reason) { rulebook.forbids(reason, self, player, move) }
+
   if @columns[move.column].size == pool_depth { return :column_full }
   if @held_by(player, move.hand) == move.column { return :hand_is_there }
   if @stock(player, move.size) == 0 { return :no_such_ball }
@@ -137,6 +153,17 @@ pub fn Pool.settle(edit self) -> List<Escape> {
     has_escaped(result, column) or is_top_of(old @columns[column], @columns[column])
   }
 
+  // A hand comes off if its column escapes, and otherwise stays.
+  claim every player: Player {
+    every hand: Hand {
+      if old @held_by(player, hand) is some(column) and has_escaped(result, column) {
+        @held_by(player, hand) is none
+      } else {
+        @held_by(player, hand) == old @held_by(player, hand)
+      }
+    }
+  }
+
   claim @supply == old @supply
 
   var escapes = List<Escape>()
@@ -173,6 +200,7 @@ fn Pool.first_overloaded(self) -> Column? {
 // shoots into the air, and so does any other that finds no shelter.
 fn Pool.escape(edit self, column: Column) {
   proved require @lift(column) > @grip(column)
+  claim rulebook.throws_off_hands(old self, column, self)
   claim columns_in_use(@columns) < columns_in_use(old @columns)
   claim every other: Column {
     other == column or is_top_of(old @columns[other], @columns[other])

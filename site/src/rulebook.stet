@@ -2,10 +2,37 @@
 // The numbers are written out, and the sums are done another way, so that one slip can't change
 // both the rule and the code. All that it takes from a pool is where each ball and hand is.
 import ./pieces { Ball, BallSize, Column, Hand, Player }
-import ./pool { Pool }
+import ./pool { Move, Pool, Refusal }
 
 spec fn count_of_size(balls: [Ball], size: BallSize) -> Int {
   balls.count(ball => ball.size == size)
+}
+
+pub proof fn sizes_add_up(balls: [Ball]) {
+  claim balls.size
+    == count_of_size(balls, :small) + count_of_size(balls, :medium) + count_of_size(balls, :large)
+}
+
+pub spec fn is_start(pool: Pool) -> Bool {
+  is_dealt = every player: Player {
+    balls = pool.supply.filter(ball => ball.owner == player)
+    count_of_size(balls, :small) == 5
+      and count_of_size(balls, :medium) == 4
+      and count_of_size(balls, :large) == 3
+  }
+
+  are_hands_free = every player: Player {
+    every hand: Hand { pool.held_by(player, hand) is none }
+  }
+
+  is_dealt
+    and are_hands_free
+    and pool.columns.all(balls => balls.is_empty())
+    and pool.flown.is_empty()
+}
+
+pub spec fn balls_left(pool: Pool, player: Player) -> Int {
+  pool.supply.count(ball => ball.owner == player)
 }
 
 pub spec fn lift(pool: Pool, column: Column) -> Int {
@@ -43,4 +70,38 @@ pub spec fn points_in(balls: [Ball], player: Player) -> Int {
 
 pub spec fn score(pool: Pool, player: Player) -> Int {
   pool.columns.sum(balls => points_in(balls, player))
+}
+
+// No ball stays under by itself, and no hand is left holding empty water.
+pub spec fn are_hands_on_balls(pool: Pool) -> Bool {
+  every column: Column { pool.columns[column].is_empty() == (grip(pool, column) == 0) }
+}
+
+// Whether this is a true reason to refuse the move. More than one may be.
+pub spec fn forbids(reason: Refusal, pool: Pool, player: Player, move: Move) -> Bool {
+  match reason {
+    :column_full => pool.columns[move.column].size >= 5
+    :hand_is_there => pool.held_by(player, move.hand) == move.column
+    :no_such_ball => every ball in pool.supply { ball.owner != player or ball.size != move.size }
+  }
+}
+
+pub spec fn allows(pool: Pool, player: Player, move: Move) -> Bool {
+  not forbids(:column_full, pool, player, move)
+    and not forbids(:hand_is_there, pool, player, move)
+    and not forbids(:no_such_ball, pool, player, move)
+}
+
+// The hands on the column come off, and all the others stay where they were.
+pub spec fn throws_off_hands(before: Pool, column: Column, after: Pool) -> Bool {
+  every player: Player {
+    every hand: Hand {
+      held = before.held_by(player, hand)
+      if held == column {
+        after.held_by(player, hand) is none
+      } else {
+        after.held_by(player, hand) == held
+      }
+    }
+  }
 }
