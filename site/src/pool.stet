@@ -201,12 +201,21 @@ fn Pool.first_overloaded(self) -> Column? {
 fn Pool.escape(edit self, column: Column) {
   proved require @lift(column) > @grip(column)
   claim rulebook.throws_off_hands(old self, column, self)
+  claim rulebook.scatters_balls(old self, column, self)
   claim columns_in_use(@columns) < columns_in_use(old @columns)
   claim every other: Column {
     other == column or is_top_of(old @columns[other], @columns[other])
   }
 
+  spec around = rulebook.surroundings(@columns, @flown, column)
   while @columns[column].pop() is some(ball) {
+    invariant @columns.size == column_count and is_top_of(@columns[column], old @columns[column])
+    invariant rulebook.surroundings(@columns, @flown, column)
+      == rulebook.after_balls(around, old @columns[column], @columns[column].size)
+    invariant every other: Column {
+      column - 1 <= other <= column + 1 or @columns[other] == old @columns[other]
+    }
+
     invariant columns_in_use(@columns) - Int(@columns[column].size > 0)
       < columns_in_use(old @columns)
 

@@ -105,3 +105,53 @@ pub spec fn throws_off_hands(before: Pool, column: Column, after: Pool) -> Bool 
     }
   }
 }
+
+// The places that a loose ball can go to.
+pub spec data Surroundings { left: [Ball], right: [Ball], deck: [Ball] }
+
+// A wall is like an empty column.
+pub spec fn surroundings(columns: [List<Ball>], deck: [Ball], column: Column) -> Surroundings {
+  require columns.size == 7
+
+  Surroundings {
+    left: if column == 0 { [] } else { columns[column - 1] },
+    right: if column == 6 { [] } else { columns[column + 1] },
+    deck,
+  }
+}
+
+spec fn has_room(stack: [Ball]) -> Bool { 1 <= stack.size <= 4 }
+
+// The top ball flies. Any other slides under the shorter stack that has room, or the left one on a
+// tie, and flies if there's none.
+spec fn after_ball(around: Surroundings, ball: Ball, is_top: Bool) -> Surroundings {
+  (left, right) = (around.left, around.right)
+  if is_top or not (has_room(left) or has_room(right)) {
+    Surroundings { ..around, deck: around.deck + [ball] }
+  } else if has_room(left) and (not has_room(right) or left.size <= right.size) {
+    Surroundings { ..around, left: left + [ball] }
+  } else {
+    Surroundings { ..around, right: right + [ball] }
+  }
+}
+
+// The balls leave deepest first, until only so many remain.
+pub spec fn after_balls(around: Surroundings, balls: [Ball], remaining: Int) -> Surroundings {
+  decreases balls.size - remaining
+
+  if not (0 <= remaining < balls.size) { return around }
+  after_ball(after_balls(around, balls, remaining + 1), balls[remaining], remaining == 0)
+}
+
+pub spec fn scatters_balls(before: Pool, column: Column, after: Pool) -> Bool {
+  around = surroundings(before.columns, before.flown, column)
+  others_stay = every other: Column {
+    column - 1 <= other <= column + 1 or after.columns[other] == before.columns[other]
+  }
+
+  after.columns[column].is_empty()
+    and others_stay
+    and after.supply == before.supply
+    and surroundings(after.columns, after.flown, column)
+      == after_balls(around, before.columns[column], 0)
+}
