@@ -12,11 +12,18 @@ pub type Game { pub readonly pool: Pool, pub readonly mover: Player, turns_taken
   // The mover is never the one who has run out of balls first.
   claim 0 <= rulebook.balls_left(@pool, @mover) - rulebook.balls_left(@pool, @mover.rival()) <= 1
 
-// A move, and all that comes of it.
-pub data Turn { before: Game, move: Move, escapes: List<Escape>, after: Game }
+// A move, and all that comes of it. Only `Game.play` can make one.
+pub type Turn {
+  pub readonly before: Game,
+  pub readonly move: Move,
+  pub readonly escapes: List<Escape>,
+  pub readonly after: Game,
+}
 
 // The pool once the ball is in, and so many columns have escaped.
 pub fn Turn.pool_after(self, escaped: Size) -> Pool {
+  claim identical(result, rulebook.pool_after(escaped, @escapes, @after.pool))
+
   @escapes.get(escaped)?.before else @after.pool
 }
 
@@ -53,6 +60,13 @@ pub fn Game.play(self, move: Move) -> Turn {
 
   claim if succeeds {
     every escape in result.escapes { rulebook.is_overloaded(escape.before, escape.column) }
+  }
+
+  // The pool afterward comes of this move's push and then the listed escapes, and nothing else.
+  claim if succeeds { identical(result.before, self) and result.move == move }
+  claim if succeeds { rulebook.is_push(@pool, @mover, move, result.pool_after(0)) }
+  claim if succeeds {
+    rulebook.is_chain(result.pool_after(0), result.escapes, result.after.pool)
   }
 
   if @refusal(move) is some(reason) { fail reason }

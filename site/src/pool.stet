@@ -103,25 +103,7 @@ pub fn Pool.refusal(self, player: Player, move: Move) -> Refusal? {
 pub fn Pool.push(edit self, player: Player, move: Move) {
   proved require @refusal(player, move) is none
 
-  // The new ball is on top, and those that were there are each one deeper.
-  claim @columns[move.column][0].owner == player and @columns[move.column][0].size == move.size
-  claim @columns[move.column][1..] == old @columns[move.column]
-  claim every other: Column {
-    other == move.column or @columns[other] == old @columns[other]
-  }
-
-  claim @flown == old @flown and @supply.size == old @supply.size - 1
-
-  // The hand that pushed holds this column in place of its old one, and no other hand moves.
-  claim every owner: Player {
-    every hand: Hand {
-      if owner == player and hand == move.hand {
-        @held_by(owner, hand) == move.column
-      } else {
-        @held_by(owner, hand) == old @held_by(owner, hand)
-      }
-    }
-  }
+  claim rulebook.is_push(old self, player, move, self)
 
   position = @supply.find_where(ball => ball.owner == player and ball.size == move.size)
     else panic("the ball was in stock")
@@ -144,6 +126,7 @@ pub fn Escape.grip(self) -> Int { @before.grip(@column) }
 pub fn Pool.settle(edit self) -> List<Escape> {
   claim terminates
   claim @is_calm()
+  claim rulebook.is_chain(old self, result, self)
   claim every escape in result { rulebook.is_overloaded(escape.before, escape.column) }
 
   claim if old @is_calm() { result.is_empty() and identical(self, old self) }

@@ -2,7 +2,7 @@
 // The numbers are written out, and the sums are done another way, so that one slip can't change
 // both the rule and the code. All that it takes from a pool is where each ball and hand is.
 import ./pieces { Ball, BallSize, Column, Hand, Player }
-import ./pool { Move, Pool, Refusal }
+import ./pool { Escape, Move, Pool, Refusal }
 
 spec fn count_of_size(balls: [Ball], size: BallSize) -> Int {
   balls.count(ball => ball.size == size)
@@ -92,6 +92,34 @@ pub spec fn allows(pool: Pool, player: Player, move: Move) -> Bool {
     and not forbids(:no_such_ball, pool, player, move)
 }
 
+// The chosen ball goes in on top, and those under it sink by one. Only the chosen hand moves.
+pub spec fn is_push(before: Pool, player: Player, move: Move, after: Pool) -> Bool {
+  balls = after.columns[move.column]
+  is_on_top = balls.size > 0
+    and balls[0].owner == player
+    and balls[0].size == move.size
+    and balls[1..] == before.columns[move.column]
+  others_stay = every other: Column {
+    other == move.column or after.columns[other] == before.columns[other]
+  }
+
+  one_hand_moves = every owner: Player {
+    every hand: Hand {
+      if owner == player and hand == move.hand {
+        after.held_by(owner, hand) == move.column
+      } else {
+        after.held_by(owner, hand) == before.held_by(owner, hand)
+      }
+    }
+  }
+
+  is_on_top
+    and others_stay
+    and one_hand_moves
+    and after.flown == before.flown
+    and after.supply.size == before.supply.size - 1
+}
+
 // The hands on the column come off, and all the others stay where they were.
 pub spec fn throws_off_hands(before: Pool, column: Column, after: Pool) -> Bool {
   every player: Player {
@@ -154,4 +182,26 @@ pub spec fn scatters_balls(before: Pool, column: Column, after: Pool) -> Bool {
     and after.supply == before.supply
     and surroundings(after.columns, after.flown, column)
       == after_balls(around, before.columns[column], 0)
+}
+
+// The leftmost overloaded column escapes, and nothing else happens.
+pub spec fn is_escape(before: Pool, column: Column, after: Pool) -> Bool {
+  opaque
+
+  is_leftmost = every other: Column { other >= column or not is_overloaded(before, other) }
+  is_overloaded(before, column)
+    and is_leftmost
+    and throws_off_hands(before, column, after)
+    and scatters_balls(before, column, after)
+}
+
+pub spec fn pool_after(escaped: Int, escapes: [Escape], end: Pool) -> Pool {
+  if 0 <= escaped < escapes.size { escapes[escaped].before } else { end }
+}
+
+// The escapes lead from `start` to `end`, each from the pool that the one before it left.
+pub spec fn is_chain(start: Pool, escapes: [Escape], end: Pool) -> Bool {
+  identical(pool_after(0, escapes, end), start) and every link, escape in escapes {
+    is_escape(escape.before, escape.column, pool_after(link + 1, escapes, end))
+  }
 }
