@@ -3,6 +3,7 @@ import ./game { Game, Turn }
 import ./opponent { Opponent }
 import ./pieces { Column, Hand, Player, all_hands }
 import ./pool { Move }
+import ./rulebook
 
 pub type Duel {
   // Who plays Plum.
@@ -11,24 +12,66 @@ pub type Duel {
   pub readonly position: Game,
   pub readonly turns: List<Turn>,
 }
+  // Each turn is what its move does to the position that the one before left, and the last one
+  // leaves the duel's position.
+  claim every index, turn in @turns {
+    identical(turn.before, position_after(index, @first, @turns))
+  }
+  claim every turn in @turns { is_genuine(turn) }
+  claim identical(@position, position_after(@turns.size, @first, @turns))
+
+spec fn position_after(count: Int, first: Player, turns: [Turn]) -> Game {
+  if 1 <= count <= turns.size { turns[count - 1].after } else { Game(first) }
+}
+
+spec fn is_genuine(turn: Turn) -> Bool {
+  turn.before.play(turn.move) returns again and identical(again, turn)
+}
 
 pub fn Duel.new(rival: Opponent, first: Player) -> Duel {
+  claim result.opponent == rival and result.first == first and result.turns.is_empty()
+
   Duel { opponent: rival, first, position: Game(first), turns: [] }
 }
 
 pub fn Duel.is_person(self, player: Player) -> Bool { player == :coral or @opponent == :friend }
 
 pub fn Duel.play(edit self, move: Move) -> Turn {
+  claim succeeds == old rulebook.allows(@position.pool, @position.mover, move)
+  claim if fails { identical(self, old self) }
+  claim if succeeds { result.move == move and @turns == old @turns + [result] }
+  claim @opponent == old @opponent and @first == old @first
+
   turn = @position.play(move)
   @position = turn.after
   @turns.push(turn)
   turn
 }
 
-pub fn Duel.can_take_back(self) -> Bool { @turns.any(turn => @is_person(turn.before.mover)) }
+spec fn is_by_page(turn: Turn, rival: Opponent) -> Bool {
+  turn.before.mover == :plum and rival != :friend
+}
+
+pub fn Duel.can_take_back(self) -> Bool {
+  claim result == any turn in @turns { not is_by_page(turn, @opponent) }
+
+  @turns.any(turn => @is_person(turn.before.mover))
+}
 
 // Goes back to just before the last push that a person made.
 pub fn Duel.take_back(edit self) {
+  claim @opponent == old @opponent and @first == old @first
+  claim @turns.size <= old @turns.size and @turns == (old @turns)[..@turns.size]
+  claim (@turns.size < old @turns.size) == old @can_take_back()
+
+  // Of the turns that go, the first is a person's and any others are the page's.
+  claim every index, turn in old @turns {
+    if index >= @turns.size { is_by_page(turn, @opponent) == (index > @turns.size) }
+  }
+
+  // So the page doesn't get to move again in its place.
+  claim if old @can_take_back() { @is_person(@position.mover) and not @position.is_over() }
+
   last = @turns.find_last_where(turn => @is_person(turn.before.mover)) else return
   @position = @turns[last].before
   @turns.truncate(last)
@@ -36,12 +79,24 @@ pub fn Duel.take_back(edit self) {
 
 // The player's score at the start, and after each turn.
 pub fn Duel.score_history(self, player: Player) -> List<Int> {
+  claim result.size == @turns.size + 1
+  claim every count, score in result {
+    score == rulebook.score(position_after(count, @first, @turns).pool, player)
+  }
+
+  claim result[@turns.size] == rulebook.score(@position.pool, player)
+
   [0] + @turns.map(turn => turn.after.pool.score(player))
 }
 
 // The hand to push with when the mover hasn't picked one. That's a free hand, or else the one that
 // has held on longest, leaving out any that's holding the column itself.
 pub fn Duel.spare_hand(self, column: Column?) -> Hand {
+  // It's only on the column if all three are.
+  claim if column is not none and @position.pool.held_by(@position.mover, result) == column {
+    every hand in all_hands { @position.pool.held_by(@position.mover, hand) == column }
+  }
+
   holds = @position.pool.holds_of(@position.mover)
   able = all_hands.filter(hand => column is none or holds[hand] != column)
   able.min_by(hand => if holds[hand] is none { -1 } else { @last_use(hand) }) else 0
