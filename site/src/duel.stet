@@ -48,6 +48,47 @@ pub fn Duel.play(edit self, move: Move) -> Turn {
   turn
 }
 
+pub fn Duel.moves(self) -> List<Move> { @turns.map(turn => turn.move) }
+
+// Plays the moves from the start, up to the first that isn't allowed.
+pub fn replay(rival: Opponent, first: Player, moves: [Move]) -> Duel {
+  claim result.opponent == rival and result.first == first
+  claim result.turns.size <= moves.size
+  claim every index, turn in result.turns { turn.move == moves[index] }
+  claim if moves.get(result.turns.size) is some(next) {
+    not rulebook.allows(result.position.pool, result.position.mover, next)
+  }
+
+  var duel = Duel(rival, first)
+  for move in moves {
+    _ = duel.play(move) catch _ { break }
+  }
+
+  duel
+}
+
+// So a save needs only the moves.
+pub proof fn replay_restores(duel: Duel) {
+  claim replay(duel.opponent, duel.first, duel.moves()) == duel
+
+  again = replay(duel.opponent, duel.first, duel.moves())
+  same_moves_give_same_turns(again, duel, again.turns.size)
+  prove again.turns.size == duel.turns.size
+  prove again.turns == duel.turns
+}
+
+proof fn same_moves_give_same_turns(one: Duel, other: Duel, count: Int) {
+  require one.first == other.first and 0 <= count <= min(one.turns.size, other.turns.size)
+  require every index in 0..count { one.turns[index].move == other.turns[index].move }
+  claim every index in 0..count { identical(one.turns[index], other.turns[index]) }
+  claim identical(
+    position_after(count, one.first, one.turns),
+    position_after(count, other.first, other.turns),
+  )
+
+  if count > 0 { same_moves_give_same_turns(one, other, count - 1) }
+}
+
 spec fn is_by_page(turn: Turn, rival: Opponent) -> Bool {
   turn.before.mover == :plum and rival != :friend
 }

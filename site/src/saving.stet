@@ -12,16 +12,14 @@ SavedDuel is Json
 
 live saved = storage.slot("duel", SavedDuel {})
 
-pub fn save(current: Duel) {
-  moves = current.turns.map(turn => turn.move)
-  @saved.set(SavedDuel { opponent: current.opponent, first: current.first, moves })
+pub fn save(current: Duel) { @saved.set(record_of(current)) }
+
+pub fn restore() -> Duel { @saved.value.replayed() }
+
+fn record_of(current: Duel) -> SavedDuel {
+  claim result.replayed() == current by { duel.replay_restores(current) }
+
+  SavedDuel { opponent: current.opponent, first: current.first, moves: current.moves() }
 }
 
-pub fn restore() -> Duel {
-  var restored = Duel(@saved.value.opponent, @saved.value.first)
-  for move in @saved.value.moves {
-    _ = restored.play(move) catch _ { break }
-  }
-
-  restored
-}
+fn SavedDuel.replayed(self) -> Duel { duel.replay(@opponent, @first, @moves) }
