@@ -116,9 +116,11 @@ spec fn lists_moves_before(game: Game, moves: [Move], size: Int, hand: Int, colu
 }
 
 // The mover has a ball, and hand A can be holding only one of the columns that have room.
-proof fn there_is_a_move(game: Game) {
+pub proof fn there_is_a_move(game: Game) {
   require not game.is_over()
-  claim any move: Move { rulebook.allows(game.pool, game.mover, move) }
+  claim any move: Move {
+    move.hand == 0 and rulebook.allows(game.pool, game.mover, move)
+  }
 
   prove rulebook.balls_left(game.pool, game.mover) > 0
 
@@ -130,10 +132,14 @@ proof fn there_is_a_move(game: Game) {
   }
 }
 
+// This is what a full pool would score.
+pub const widest_lead = 15 * column_count
+
 // How far ahead the player is, which is negative for one who's behind.
 pub fn Game.lead(self, player: Player) -> Int {
   spec margin = rulebook.score(@pool, :coral) - rulebook.score(@pool, :plum)
   claim result == if player == :coral { margin } else { -margin }
+  claim -widest_lead <= result <= widest_lead
 
   @pool.score(player) - @pool.score(player.rival())
 }

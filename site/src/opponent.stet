@@ -1,8 +1,9 @@
 // The page's own player, which is a minimax search with alpha-beta pruning.
 import random
-import ./game { Game, Turn }
+import ./game { Game, Turn, widest_lead }
 import ./pieces { Player }
 import ./pool { Move }
+import ./rulebook
 
 // No lead comes anywhere near this.
 const unbounded = 1000
@@ -22,6 +23,10 @@ claim every other: Opponent {
 
 // The seed decides between moves that are equally good. There's no move once the game is over.
 pub fn choose(position: Game, foresight: Int, seed: Int = 0) -> Move? {
+  // The page never gets stuck thinking, and never cheats.
+  claim (result is none) == position.is_over()
+  claim if result is some(move) { is_allowed(position, move) }
+
   var moves = distinct_moves(position), rng = random.new(seed)
   rng.shuffle(edit moves)
 
@@ -38,6 +43,10 @@ pub fn choose(position: Game, foresight: Int, seed: Int = 0) -> Move? {
   best
 }
 
+spec fn is_allowed(position: Game, move: Move) -> Bool {
+  rulebook.allows(position.pool, position.mover, move)
+}
+
 // Every judgment is made here, and never before the whole chain of escapes has run its course.
 fn judge(position: Game, player: Player) -> Int {
   proved require position.pool.is_calm()
@@ -47,6 +56,8 @@ fn judge(position: Game, player: Player) -> Int {
 
 // The lead that the mover can be sure of after so many pushes, kept within `floor` and `ceiling`.
 fn outlook(position: Game, pushes: Int, floor: Int, ceiling: Int) -> Int {
+  claim min(ceiling, -widest_lead) <= result <= max(floor, widest_lead)
+
   if pushes <= 0 or position.is_over() { return judge(position, position.mover) }
   if pushes == 1 { return best_last_push(position, ceiling) }
 
@@ -61,6 +72,9 @@ fn outlook(position: Game, pushes: Int, floor: Int, ceiling: Int) -> Int {
 
 // Most of the work is here, where putting the moves in order would cost more than it saves.
 fn best_last_push(position: Game, ceiling: Int) -> Int {
+  proved require not position.is_over()
+  claim -widest_lead <= result <= widest_lead
+
   var best = -unbounded
   for move in distinct_moves(position) {
     best = max(best, judge(try_out(position, move).after, position.mover))
@@ -72,6 +86,9 @@ fn best_last_push(position: Game, ceiling: Int) -> Int {
 
 // Trying the likely moves first lets the search rule out the others sooner.
 fn greediest_first(position: Game, moves: [Move]) -> List<Turn> {
+  claim result.size == moves.size
+  claim every turn in result { moves.has(turn.move) }
+
   var ranked = moves.map(move => {
     turn = try_out(position, move)
     (-judge(turn.after, position.mover), turn)
@@ -83,6 +100,13 @@ fn greediest_first(position: Game, moves: [Move]) -> List<Turn> {
 
 // Two hands in the same place would make the same moves, so only the first of them is tried.
 fn distinct_moves(position: Game) -> List<Move> {
+  claim result.is_empty() == position.is_over()
+  claim every move in result { is_allowed(position, move) }
+
+  if not position.is_over() {
+    proof game.there_is_a_move(position)
+  }
+
   holds = position.pool.holds_of(position.mover)
   position.legal_moves().filter(move => holds.find(holds[move.hand]) == move.hand)
 }

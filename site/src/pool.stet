@@ -77,6 +77,7 @@ pub fn Pool.stock(self, player: Player, size: BallSize) -> Int {
 // A ball scores its depth, from 1 at the surface to 5 on the floor.
 pub fn Pool.score(self, player: Player) -> Int {
   claim result == rulebook.score(self, player)
+  claim 0 <= result <= 15 * column_count
   claim never panics
 
   var points = 0
