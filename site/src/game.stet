@@ -137,8 +137,7 @@ pub const widest_lead = 15 * column_count
 
 // How far ahead the player is, which is negative for one who's behind.
 pub fn Game.lead(self, player: Player) -> Int {
-  spec margin = rulebook.score(@pool, :coral) - rulebook.score(@pool, :plum)
-  claim result == if player == :coral { margin } else { -margin }
+  claim result == rulebook.lead(@pool, player)
   claim -widest_lead <= result <= widest_lead
 
   @pool.score(player) - @pool.score(player.rival())
@@ -146,9 +145,10 @@ pub fn Game.lead(self, player: Player) -> Int {
 
 // This is none for a draw, and while the game is going on.
 pub fn Game.winner(self) -> Player? {
-  spec margin = rulebook.score(@pool, :coral) - rulebook.score(@pool, :plum)
-  claim (result == :coral) == (@is_over() and margin > 0)
-  claim (result == :plum) == (@is_over() and margin < 0)
+  claim (result == :coral)
+    == (@is_over() and rulebook.score(@pool, :coral) > rulebook.score(@pool, :plum))
+  claim (result == :plum)
+    == (@is_over() and rulebook.score(@pool, :plum) > rulebook.score(@pool, :coral))
 
   if not @is_over() { return none }
   Player.all.first_where(player => @lead(player) > 0)

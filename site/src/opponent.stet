@@ -1,7 +1,7 @@
 // The page's own player, which is a minimax search with alpha-beta pruning.
 import random
 import ./game { Game, Turn, widest_lead }
-import ./pieces { Player }
+import ./pieces { Hand, Player }
 import ./pool { Move }
 import ./rulebook
 
@@ -27,12 +27,29 @@ pub fn choose(position: Game, foresight: Int, seed: Int = 0) -> Move? {
   claim (result is none) == position.is_over()
   claim if result is some(move) { is_allowed(position, move) }
 
+  // Its move makes sure of some lead, and no other that it considers could make sure of more.
+  claim if foresight >= 1 and result is some(move) and position.play(move) returns turn {
+    any lead: Int {
+      secures(turn, foresight, lead) and not can_force(position, foresight, lead + 1)
+    }
+  }
+
   var moves = distinct_moves(position), rng = random.new(seed)
   rng.shuffle(edit moves)
 
   var best: Move? = none
   var best_value = -unbounded
-  for turn in greediest_first(position, moves) {
+  turns = greediest_first(position, moves)
+  for index, turn in turns {
+    invariant -unbounded <= best_value <= widest_lead
+    invariant every tried in turns[..index] {
+      every goal in best_value + 1..=unbounded { not secures(tried, foresight, goal) }
+    }
+
+    invariant if best is some(move) and position.play(move) returns chosen {
+      secures(chosen, foresight, best_value)
+    }
+
     value = -outlook(turn.after, foresight - 1, -unbounded, -best_value)
     if value > best_value {
       best = turn.move
@@ -40,11 +57,52 @@ pub fn choose(position: Game, foresight: Int, seed: Int = 0) -> Move? {
     }
   }
 
+  prove every move: Move {
+    if is_considered(position, move) {
+      any tried in turns { tried.move == move }
+    }
+  }
+
+  prove if foresight >= 1 and not position.is_over() {
+    not can_force(position, foresight, best_value + 1)
+  }
+
   best
 }
 
 spec fn is_allowed(position: Game, move: Move) -> Bool {
   rulebook.allows(position.pool, position.mover, move)
+}
+
+// Of the mover's hands that are in the same place, only the first is considered.
+spec fn is_considered(position: Game, move: Move) -> Bool {
+  (pool, mover) = (position.pool, position.mover)
+  is_first = every hand: Hand {
+    hand >= move.hand or pool.held_by(mover, hand) != pool.held_by(mover, move.hand)
+  }
+
+  is_allowed(position, move) and is_first
+}
+
+// Whether the mover can be sure to lead by `goal` or more, once so many pushes and all of their
+// escapes are over.
+spec fn can_force(position: Game, pushes: Int, goal: Int) -> Bool {
+  decreases max(pushes, 0)
+
+  if pushes <= 0 or position.is_over() {
+    return rulebook.lead(position.pool, position.mover) >= goal
+  }
+
+  any move: Move {
+    is_considered(position, move)
+      and position.play(move) returns turn
+      and not can_force(turn.after, pushes - 1, 1 - goal)
+  }
+}
+
+// Whether the turn, as the first of so many pushes, makes sure of that lead for its mover.
+spec fn secures(turn: Turn, pushes: Int, goal: Int) -> Bool {
+  not can_force(turn.after, pushes - 1, 1 - goal)
 }
 
 // Every judgment is made here, and never before the whole chain of escapes has run its course.
@@ -57,12 +115,19 @@ fn judge(position: Game, player: Player) -> Int {
 // The lead that the mover can be sure of after so many pushes, kept within `floor` and `ceiling`.
 fn outlook(position: Game, pushes: Int, floor: Int, ceiling: Int) -> Int {
   claim min(ceiling, -widest_lead) <= result <= max(floor, widest_lead)
+  claim every goal in floor + 1..=ceiling { (result >= goal) == can_force(position, pushes, goal) }
 
   if pushes <= 0 or position.is_over() { return judge(position, position.mover) }
   if pushes == 1 { return best_last_push(position, ceiling) }
 
   var best = floor
-  for turn in greediest_first(position, distinct_moves(position)) {
+  turns = greediest_first(position, distinct_moves(position))
+  for index, turn in turns {
+    invariant best >= floor
+    invariant every goal in floor + 1..=ceiling {
+      (best >= goal) == any tried in turns[..index] { secures(tried, pushes, goal) }
+    }
+
     best = max(best, -outlook(turn.after, pushes - 1, -ceiling, -best))
     if best >= ceiling { break }
   }
@@ -74,11 +139,33 @@ fn outlook(position: Game, pushes: Int, floor: Int, ceiling: Int) -> Int {
 fn best_last_push(position: Game, ceiling: Int) -> Int {
   proved require not position.is_over()
   claim -widest_lead <= result <= widest_lead
+  claim every goal: Int {
+    goal > ceiling or (result >= goal) == can_force(position, 1, goal)
+  }
 
   var best = -unbounded
-  for move in distinct_moves(position) {
+  moves = distinct_moves(position)
+  for index, move in moves {
+    invariant if index == 0 {
+      best == -unbounded
+    } else {
+      every goal: Int { goal > best or can_force(position, 1, goal) }
+    }
+
+    invariant every tried in moves[..index] {
+      position.play(tried) returns turn
+        and rulebook.lead(turn.after.pool, turn.after.mover) >= -best
+    }
+
     best = max(best, judge(try_out(position, move).after, position.mover))
     if best >= ceiling { break }
+  }
+
+  prove every move: Move {
+    if best < ceiling and is_considered(position, move) {
+      position.play(move) returns turn
+        and every goal: Int { goal <= best or can_force(turn.after, 0, 1 - goal) }
+    }
   }
 
   best
@@ -88,6 +175,13 @@ fn best_last_push(position: Game, ceiling: Int) -> Int {
 fn greediest_first(position: Game, moves: [Move]) -> List<Turn> {
   claim result.size == moves.size
   claim every turn in result { moves.has(turn.move) }
+  claim every turn in result {
+    position.play(turn.move) returns again and identical(again, turn)
+  }
+
+  claim every move in moves {
+    any turn in result { turn.move == move }
+  }
 
   var ranked = moves.map(move => {
     turn = try_out(position, move)
@@ -101,7 +195,7 @@ fn greediest_first(position: Game, moves: [Move]) -> List<Turn> {
 // Two hands in the same place would make the same moves, so only the first of them is tried.
 fn distinct_moves(position: Game) -> List<Move> {
   claim result.is_empty() == position.is_over()
-  claim every move in result { is_allowed(position, move) }
+  claim every move: Move { result.has(move) == is_considered(position, move) }
 
   if not position.is_over() {
     proof game.there_is_a_move(position)

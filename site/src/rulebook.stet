@@ -72,6 +72,11 @@ pub spec fn score(pool: Pool, player: Player) -> Int {
   pool.columns.sum(balls => points_in(balls, player))
 }
 
+pub spec fn lead(pool: Pool, player: Player) -> Int {
+  margin = score(pool, :coral) - score(pool, :plum)
+  if player == :coral { margin } else { -margin }
+}
+
 // No ball stays under by itself, and no hand is left holding empty water.
 pub spec fn are_hands_on_balls(pool: Pool) -> Bool {
   every column: Column { pool.columns[column].is_empty() == (grip(pool, column) == 0) }
