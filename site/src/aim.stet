@@ -74,6 +74,8 @@ pub fn commit() {
 pub action hint() {
   skip if running
 
+  claim before session.move_of(thinker) { thinker == :lifeguard }
+
   if not session.can_move { return }
   best = await session.move_of(:lifeguard) else return
   @picked_size = best.size

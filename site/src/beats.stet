@@ -18,10 +18,18 @@ pub fn reach_for(turn: Turn) -> Beat {
 }
 
 pub fn beats_of(turn: Turn) -> List<Beat> {
+  // The picture goes from the pool before the turn to the one after it, with no jump.
+  claim result.size == 1 + 2 * turn.escapes.size
+  claim result[0].from == turn.before.pool and result[result.size - 1].to == turn.after.pool
+  claim every index in 1..result.size { result[index].from == result[index - 1].to }
+
   var beats: List<Beat> = [
     Beat { kind: :push, column: turn.move.column, from: turn.before.pool, to: turn.pool_after(0) },
   ]
   for index, escape in turn.escapes {
+    invariant beats.size == 1 + 2 * index and beats[2 * index].to == turn.pool_after(index)
+    invariant every later in 1..beats.size { beats[later].from == beats[later - 1].to }
+
     (column, from) = (escape.column, escape.before)
     beats.push(Beat { kind: :strain, column, from, to: from })
     beats.push(Beat { kind: :burst, column, from, to: turn.pool_after(index + 1) })

@@ -34,7 +34,12 @@ pub fn Duel.new(rival: Opponent, first: Player) -> Duel {
   Duel { opponent: rival, first, position: Game(first), turns: [] }
 }
 
-pub fn Duel.is_person(self, player: Player) -> Bool { player == :coral or @opponent == :friend }
+pub fn Duel.is_person(self, player: Player) -> Bool {
+  // The page moves for Plum whenever it has a foresight to search with, and for nobody else.
+  claim result != (player == :plum and @opponent.foresight is not none)
+
+  player == :coral or @opponent == :friend
+}
 
 pub fn Duel.play(edit self, move: Move) -> Turn {
   claim succeeds == old rulebook.allows(@position.pool, @position.mover, move)

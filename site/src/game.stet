@@ -44,7 +44,12 @@ pub fn Game.is_over(self) -> Bool {
   @turns_taken == 2 * round_count
 }
 
-pub fn Game.round(self) -> Int { min(@turns_taken / 2 + 1, round_count) }
+pub fn Game.round(self) -> Int {
+  claim result == if @is_over() { 12 } else { 13 - rulebook.balls_left(@pool, @mover) }
+
+  prove rulebook.balls_left(@pool, :coral) + rulebook.balls_left(@pool, :plum) == @pool.supply.size
+  min(@turns_taken / 2 + 1, round_count)
+}
 
 pub fn Game.refusal(self, move: Move) -> Refusal? { @pool.refusal(@mover, move) }
 

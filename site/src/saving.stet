@@ -23,3 +23,8 @@ fn record_of(current: Duel) -> SavedDuel {
 }
 
 fn SavedDuel.replayed(self) -> Duel { duel.replay(@opponent, @first, @moves) }
+
+// The slot keeps its value as JSON.
+pub proof fn reads_back(record: SavedDuel) {
+  claim json.try_decode<SavedDuel>(json.encode(record)) == record
+}

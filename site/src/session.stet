@@ -22,6 +22,10 @@ live awaits_move = @playback is none and not @position.is_over()
 pub live can_move = @awaits_move and @current.is_person(@position.mover)
 pub live is_thinking = @awaits_move and not @can_move
 
+// What's being shown is always the duel's latest turn, and what's foretold could be its next.
+tested claim if @playback is some(playback) { @current.turns.last() == playback.turn }
+tested claim if aim.forecast is some(turn) { turn.before == @current.position }
+
 pub fn start(rival: Opponent, first: Player) {
   @current = Duel(rival, first)
   cut_to_current()
