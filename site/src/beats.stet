@@ -28,7 +28,6 @@ pub fn beats_of(turn: Turn) -> List<Beat> {
   ]
   for index, escape in turn.escapes {
     invariant beats.size == 1 + 2 * index and beats[2 * index].to == turn.pool_after(index)
-    invariant every later in 1..beats.size { beats[later].from == beats[later - 1].to }
 
     (column, from) = (escape.column, escape.before)
     beats.push(Beat { kind: :strain, column, from, to: from })

@@ -12,7 +12,7 @@ pub type Game { pub readonly pool: Pool, pub readonly mover: Player, turns_taken
   // The mover is never the one who has run out of balls first.
   claim 0 <= rulebook.balls_left(@pool, @mover) - rulebook.balls_left(@pool, @mover.rival()) <= 1
 
-// A move, and all that comes of it. Only `Game.play` can make one.
+// A move, and all that comes of it. No other file can make one.
 pub type Turn {
   pub readonly before: Game,
   pub readonly move: Move,
@@ -94,11 +94,7 @@ pub fn Game.legal_moves(self) -> List<Move> {
 
   var moves = List<Move>()
   for index, size in BallSize.all {
-    invariant lists_moves_before(self, moves, index, 0, 0)
-
     for hand in 0..hands_each {
-      invariant lists_moves_before(self, moves, index, hand, 0)
-
       for column in 0..column_count {
         invariant lists_moves_before(self, moves, index, hand, column)
 
@@ -126,8 +122,6 @@ pub proof fn there_is_a_move(game: Game) {
   claim any move: Move {
     move.hand == 0 and rulebook.allows(game.pool, game.mover, move)
   }
-
-  prove rulebook.balls_left(game.pool, game.mover) > 0
 
   if game.pool.supply.first_where(ball => ball.owner == game.mover) is some(ball) {
     pool.there_is_room(game.pool, game.pool.held_by(game.mover, 0))

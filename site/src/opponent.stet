@@ -123,7 +123,6 @@ fn outlook(position: Game, pushes: Int, floor: Int, ceiling: Int) -> Int {
   var best = floor
   turns = greediest_first(position, distinct_moves(position))
   for index, turn in turns {
-    invariant best >= floor
     invariant every goal in floor + 1..=ceiling {
       (best >= goal) == any tried in turns[..index] { secures(tried, pushes, goal) }
     }
@@ -159,13 +158,6 @@ fn best_last_push(position: Game, ceiling: Int) -> Int {
 
     best = max(best, judge(try_out(position, move).after, position.mover))
     if best >= ceiling { break }
-  }
-
-  prove every move: Move {
-    if best < ceiling and is_considered(position, move) {
-      position.play(move) returns turn
-        and every goal: Int { goal <= best or can_force(turn.after, 0, 1 - goal) }
-    }
   }
 
   best

@@ -210,10 +210,16 @@ fn Pool.escape(edit self, column: Column) {
     }
   }
 
-  for edit hands in @holds {
-    for edit held in hands {
-      if held == column { held = none }
-    }
+  for edit hands in @holds { let_go(edit hands, column) }
+}
+
+fn let_go(edit hands: [Column?; hands_each], column: Column) {
+  claim every hand, held in old hands {
+    if held == column { hands[hand] is none } else { hands[hand] == held }
+  }
+
+  for edit held in hands {
+    if held == column { held = none }
   }
 }
 
