@@ -15,7 +15,8 @@ push would set off, and the scores that it would leave. Click to push. On a touc
 to look and again to push. On a keyboard, use the arrows and Enter, and see Rules for the other keys.
 
 Hint lines up the move that the strongest opponent would make. Undo goes back to before your last
-push. The game survives a reload, and if two tabs are playing, the one that moved last is kept.
+push. The game survives a reload. Two tabs each play a game of their own, and the one that moved
+last is kept. For that, the page's answer, Undo and New game all count as moves.
 
 ## The rules
 
@@ -34,26 +35,71 @@ SPEC.md gives the idea. The numbers and the details are this page's own.
 
 ## What's proved
 
-Lift and grip are `Int`s. The claims are in pool.stet, game.stet and opponent.stet.
+rulebook.stet states the rules above a second time, with its own numbers and sums, and the claims
+hold the code to it. Lift and grip are `Int`s.
+
+**The pool**
 
 - Every ball is always in exactly one place: the supply, a column or the deck. No column is more
   than 5 deep.
-- A column escapes only when its lift exceeds its grip. In an eruption, a ball keeps its place
-  unless its own column escapes.
-- Every chain of escapes ends, and leaves no column with more lift than grip.
+- Lift, grip and scores are added up as the rules say.
 - A push puts the chosen ball on top, sinks that column by one, and moves only the hand that pushed.
-- The players alternate, and no move is accepted after twelve rounds. Only then is there a winner,
-  who is the one with the higher score.
-- The opponent's `judge` is only ever given a pool whose chain of escapes is over.
+- A column escapes only when its lift exceeds its grip, and the leftmost goes first. Each of its
+  balls slides or flies as the rules say, and every other ball keeps its place.
+- The hands on an escaping column come off, and all the others stay.
+- Every chain of escapes ends, and leaves no column with more lift than grip.
+
+**The game**
+
+- A game starts with an empty pool, free hands, and each player's twelve balls.
+- A move is refused just when the rules forbid it, and the reason given is true.
+- A turn is its push and then the escapes that it lists, and nothing else. Each starts from the pool
+  that the one before left. Afterward, every stack has a hand on it, and no hand holds empty water.
+- The players alternate, and there's always a move until twelve rounds are up, and none after. Only
+  then is there a winner, who is the one with the higher score.
+
+**Undo, the chart and the save**
+
+- A duel's position is what its turns' moves lead to from the start.
+- Undo drops a person's last push and what came after it, and nothing earlier.
+- The chart's numbers are the scores at the start and after each turn.
+- Writing a duel's save as JSON, reading it back and replaying it gives the same duel. Any other list
+  of moves is followed up to the first that's forbidden.
+
+**The opponent**
+
+- The search gives an allowed move unless the game is over.
+- It judges a push by the scores at the end of its whole chain. Of the moves that it considers, it
+  picks one that makes sure of the best lead, as far ahead as it looks. It considers them all,
+  except that of a player's hands that are in the same place it tries only the first.
+- Hint asks for the Lifeguard's move, and no opponent looks further ahead than the Lifeguard.
+
+### Where the proofs stop
+
+- They're about calls that return. Nothing proves that the page never panics, or that the search
+  ends or is quick.
+- The rulebook reads a hand's place through the code's `Pool.held_by`, which is a plain lookup.
+- Apart from Hint's, no claim is proved of a handler or a view. So it isn't proved that the page
+  passes these functions the right values, or draws their answers.
 
 ## What's only tested
 
-- Adding up lift, grip and scores, which the claims above take on trust, and which way each loose
-  ball goes. Generated games are compared with a separate, plain model, beside cases worked by hand.
-- Which moves are refused, and that there's always one to make.
-- That the opponent picks a best move for how far it looks, compared with plain minimax.
-- The page: forecasts, gauges, scores, the chart, which balls the canvas shows in a column, touch,
-  keys, saving, interrupted turns and six sizes of screen.
+- That the page plays at the strength that was picked, and that Hint lines up the Lifeguard's move.
+  The tests use a position where each strength has different best moves, and check every move of
+  one whole game.
+- That the search loses nothing by trying one of two hands in the same place, compared with plain
+  minimax over all the moves.
+- When the page saves, and what the browser keeps: reloads, two tabs, a damaged save and full
+  storage.
+- That the turn being shown is the duel's latest, and that a forecast starts from its position.
+  These are the two `tested claim`s in session.stet.
+- The rest of the page: forecasts and their words, gauges, scores, the drawing of the chart, which
+  balls the canvas shows in a column, touch, keys, interrupted turns and six sizes of screen.
+
+Generated games are also compared with a separate, plain model, beside cases worked by hand.
+
+That the page submits only allowed moves is checked at run time. `session.play` would panic on any
+other, and leave the duel as it was.
 
 The scenery was checked by eye. The code for the sounds runs in the tests, but nobody has heard it.
 
@@ -64,6 +110,7 @@ It's all in site/src.
 | Part | Files |
 |-|-|
 | The rules, with no vars or views | pieces, pool, game, duel, opponent |
+| The rules again, for proofs only | rulebook |
 | From a turn to words and positions | story, beats, layout, scene, motion |
 | The page's state | session, aim, keys, saving, sounds |
 | The canvas | stage, painting, art/ |
