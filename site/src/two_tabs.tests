@@ -63,3 +63,12 @@ test "when the page is answering in both tabs at once, the later game is kept wh
   early.reload()
   expect shown(early) == shown(late)
 }
+
+test "Undo in a tab that was left open takes back one push, and not the game played since" {
+  set_time_limit(120s)
+  (left_open, played_in) = (open_after("1a4"), open_page())
+  push(played_in, "3a1 2b1")
+  played_in.close()
+  left_open.click("Undo")
+  expect saved_moves(left_open) == moves("1a4 3a1")
+}
