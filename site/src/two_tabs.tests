@@ -72,3 +72,34 @@ test "Undo in a tab that was left open takes back one push, and not the game pla
   left_open.click("Undo")
   expect saved_moves(left_open) == moves("1a4 3a1")
 }
+
+type Deed = push | undo | new_game | reload
+data Step { is_in_first_tab: Bool, deed: Deed }
+
+test "whichever tab each thing is done in, they all add up to one game" (steps: [Step; 5]) {
+  set_time_limit(120s)
+  (first, second) = (open_after("1a4 2a7"), open_page())
+  var expected = moves("1a4 2a7")
+  for step in steps {
+    tab = if step.is_in_first_tab { first } else { second }
+    match step.deed {
+      :push => {
+        word = ["1a4", "2a7", "3b1", "1b1", "2c4", "3c2", "1a6"][expected.size]
+        push(tab, word)
+        expected.extend(moves(word))
+      }
+      :undo => {
+        tab.press("u")
+        _ = expected.pop()
+      }
+      :new_game => {
+        start_game(tab, "Friend")
+        expected.clear()
+      }
+      :reload => tab.reload()
+    }
+
+    expect saved_moves(tab) == expected
+    expect shown(first) == shown(second)
+  }
+}
