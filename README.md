@@ -15,8 +15,11 @@ push would set off, and the scores that it would leave. Click to push. On a touc
 to look and again to push. On a keyboard, use the arrows and Enter, and see Rules for the other keys.
 
 Hint lines up the move that the strongest opponent would make. Undo goes back to before your last
-push. The game survives a reload. Two tabs each play a game of their own, and the one that moved
-last is kept. For that, the page's answer, Undo and New game all count as moves.
+push.
+
+The game survives a reload. Every tab shows the same game, and you can play it in any of them. The
+page answers in the tab where you pushed, or after 20 seconds in another, if that one has gone. If a
+move can't be saved, the page says so, and the game goes on in that tab alone.
 
 ## The rules
 
@@ -65,6 +68,7 @@ hold the code to it. Lift and grip are `Int`s.
 - The chart's numbers are the scores at the start and after each turn.
 - Writing a duel's save as JSON, reading it back and replaying it gives the same duel. Any other list
   of moves is followed up to the first that's forbidden.
+- Saving replaces the stored game just when that's the one that the tab last read.
 
 **The opponent**
 

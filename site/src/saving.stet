@@ -6,15 +6,31 @@ import ./duel { Duel }
 import ./opponent { Opponent }
 import ./pieces { Player }
 import ./pool { Move }
+import ./session
 
 data SavedDuel { opponent: Opponent = :paddler, first: Player = :coral, moves: List<Move> = [] }
 SavedDuel is Json
 
-live saved = storage.slot("duel", SavedDuel {})
+live saved = storage.slot("duel", SavedDuel {}, on.outside_change: session.follow_other_tab())
 
-pub fn save(current: Duel) { @saved.set(record_of(current)) }
+// The save is the only copy of the duel, so every tab has the same one.
+pub live latest = @saved.value.replayed()
 
-pub fn restore() -> Duel { @saved.value.replayed() }
+// Returns false if another tab has changed the duel, and this one had yet to hear of it.
+pub fn save(next: Duel) -> Bool {
+  seen = copy @saved.value
+  @saved.change(it => it.advance(seen, next))
+}
+
+fn SavedDuel.advance(edit self, seen: SavedDuel, next: Duel) -> Bool {
+  // Nobody saves over a game that they haven't seen.
+  claim result == (old self == seen)
+  claim if result { @replayed() == next } else { identical(self, old self) }
+
+  if self != seen { return false }
+  self = record_of(next)
+  true
+}
 
 fn record_of(current: Duel) -> SavedDuel {
   claim result.replayed() == current by { duel.replay_restores(current) }

@@ -36,6 +36,8 @@ test "a save that can't be read gives a new game" {
   tab.store(:local, "duel", each("splash", `{"moves":[{"size":"small","hand":0,"column":7}]}`))
   tab.reload()
   expect scores(tab) == ["0", "0"] and tab.is_visible("Your turn")
+  tab.click("Column 4")
+  expect saved_moves(tab).size == 1
 }
 
 test "a save is followed only as far as its moves are legal" {
@@ -44,6 +46,8 @@ test "a save is followed only as far as its moves are legal" {
   tab.store(:local, "duel", json.encode(SavedDuel { opponent: :friend, moves }))
   tab.reload()
   expect scores(tab) == ["2", "1"] and tab.texts(css(".round b")) == ["2"]
+  tab.click("Column 4")
+  expect saved_moves(tab).size == 3
 }
 
 test "the game goes on while storage is full, and is saved whole once there's room" {
@@ -56,4 +60,17 @@ test "the game goes on while storage is full, and is saved whole once there's ro
   push(tab, "1a2")
   tab.reload()
   expect scores(tab) == ["2", "1"]
+}
+
+test "a tab with moves that it couldn't save plays on, and leaves another tab's save alone" {
+  set_time_limit(120s)
+  tab = open_for_two()
+  tab.set_storage_full(true)
+  push(tab, "3a2 1a2")
+  tab.set_storage_full(false)
+  other = SavedDuel { opponent: :friend, moves: [Move { size: :small, hand: 0, column: 6 }] }
+  tab.store(:local, "duel", json.encode(other))
+  push(tab, "2b2")
+  expect scores(tab) == ["4", "2"] and save_of(tab) == other
+  expect tab.is_visible("Your changes couldn't be saved on this device.")
 }

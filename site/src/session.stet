@@ -13,8 +13,11 @@ import ./sounds
 pub data Playback { turn: Turn, beat: Beat, started: MonotonicTime }
 
 // A move counts as soon as it's made. Only the showing of it takes time.
-pub var current = saving.restore()
+pub live current = saving.latest
 pub var playback: Playback? = none
+
+// Whether the duel's last change was made in another tab.
+var is_following = false
 
 pub live position = @playback?.turn.before else @current.position
 pub live shown_pool = @playback?.beat.to else @position.pool
@@ -27,14 +30,33 @@ tested claim if @playback is some(playback) { @current.turns.last() == playback.
 tested claim if aim.forecast is some(turn) { turn.before == @current.position }
 
 pub fn start(rival: Opponent, first: Player) {
-  @current = Duel(rival, first)
+  if not change_to(Duel(rival, first)) { return }
   cut_to_current()
   aim.pick_size(:small)
 }
 
 pub fn undo() {
   if not @current.can_take_back() { return }
-  @current.take_back()
+  var earlier = copy @current
+  earlier.take_back()
+  if change_to(earlier) { cut_to_current() }
+}
+
+pub fn play(move: Move) {
+  var next = copy @current
+  turn = next.play(move) catch _ { panic("only legal moves are offered") }
+  if change_to(next) { show(turn) }
+}
+
+// If another tab got in first, this returns false, and shows that tab's duel instead.
+fn change_to(next: Duel) -> Bool {
+  is_saved = saving.save(next)
+  if is_saved { @is_following = false } else { follow_other_tab() }
+  is_saved
+}
+
+pub fn follow_other_tab() {
+  @is_following = true
   cut_to_current()
 }
 
@@ -43,13 +65,6 @@ fn cut_to_current() {
   show.stop()
   @playback = none
   aim.reset()
-  saving.save(@current)
-}
-
-pub fn play(move: Move) {
-  turn = @current.play(move) catch _ { panic("only legal moves are offered") }
-  saving.save(@current)
-  show(turn)
 }
 
 action show(turn: Turn) {
@@ -69,9 +84,11 @@ action show(turn: Turn) {
 
 task answer {
   run while @is_thinking
-  restart on @current
+  restart on @current, @is_following
 
-  await sleep(400ms)
+  // The answer is left to the tab that the push was made in, unless that seems to have been closed.
+  // The longest chain takes it 13 seconds to show.
+  await sleep(if @is_following { 20s } else { 400ms })
   if await move_of(@current.opponent) is some(move) { play(move) }
 }
 

@@ -1,67 +1,91 @@
-// Two tabs share one save. Each plays a game of its own, and saves all of it at every change.
-import test_tabs { BrowserTab, css, wait }
+// Every tab shows the same game, and it can be played in any of them.
+import json
+import random
+import test_tabs { BrowserTab, becomes_true, css, wait }
 import ./driving { gauges, open_after, open_page, push, scores, start_game, wait_for_calm }
 import ./notation { moves }
 import ./saving { saved_moves }
 
 with test_tabs
 
+type Deed = push | undo | new_game | reload
+
 fn shown(tab: BrowserTab) -> List<Text> {
   tab.hover(css("h1"))
   tab.texts(css(".who")) + scores(tab) + gauges(tab)
 }
 
-test "the tab that moved last is kept, and neither disturbs the other" {
+test "a push in one tab shows in the other, which plays on from it" {
   set_time_limit(120s)
   (one, other) = (open_after("1a4"), open_page())
   push(one, "3a1 2b1")
-  push(other, "2a7")
-  expect gauges(one) == ["5 / 10", "0 / 0", "0 / 0", "1 / 5", "0 / 0", "0 / 0", "0 / 0"]
-  expect gauges(other) == ["0 / 0", "0 / 0", "0 / 0", "1 / 5", "0 / 0", "0 / 0", "2 / 5"]
-  expect saved_moves(one) == moves("1a4 2a7")
-
-  push(one, "1b2")
-  expect saved_moves(one) == moves("1a4 3a1 2b1 1b2")
+  push(other, "2b7")
+  expect gauges(one) == ["5 / 10", "0 / 0", "0 / 0", "1 / 5", "0 / 0", "0 / 0", "2 / 5"]
+  expect saved_moves(one) == moves("1a4 3a1 2b1 2b7")
   other.reload()
   expect shown(other) == shown(one)
 }
 
-test "a tab that has fallen behind saves nothing when it's looked at, reloaded or closed" {
+test "the other tab saves nothing when it's looked at, reloaded or closed" {
   set_time_limit(120s)
-  (behind, ahead) = (open_after("1a4"), open_page())
-  push(ahead, "2a7")
-  behind.click("Hint")
-  behind.hide()
-  behind.show()
+  (idle, playing) = (open_after("1a4"), open_page())
+  push(playing, "2a7")
+  idle.click("Hint")
+  idle.hide()
+  idle.show()
   wait(1s)
-  if each(true, false) { behind.reload() } else { behind.close() }
-  ahead.reload()
-  expect scores(ahead) == ["1", "1"] and saved_moves(ahead) == moves("1a4 2a7")
+  if each(true, false) { idle.reload() } else { idle.close() }
+  playing.reload()
+  expect scores(playing) == ["1", "1"] and saved_moves(playing) == moves("1a4 2a7")
 }
 
-test "an undo or a new game is kept like a move, along with its opponent" {
+test "a new game reaches the other tab, along with its opponent, even in the middle of a push" {
   set_time_limit(120s)
   (one, other) = (open_after("1a4 2a7"), open_page())
+  one.click("Column 1")
   start_game(other, "Swimmer")
-  third = open_page()
-  expect shown(third)[..4] == ["Coral you", "Plum Swimmer", "0", "0"]
-  one.click("Undo")
-  third.reload()
-  expect shown(third)[..4] == ["Coral", "Plum", "1", "0"]
+  expect shown(one)[..4] == ["Coral you", "Plum Swimmer", "0", "0"] and one.is_disabled("Undo")
 }
 
-test "when the page is answering in both tabs at once, the later game is kept whole" {
+test "the page answers once, in the tab that the push was made in" {
   set_time_limit(120s)
-  (early, late) = (open_page(), open_page())
-  early.click("Column 1")
+  (playing, idle) = (open_page(), open_page())
+  playing.click("Column 1")
   wait(each(100ms, 900ms))
-  late.click("Column 7")
-  wait_for_calm(early)
-  wait_for_calm(late)
-  expect scores(early) == ["1", "1"] and gauges(early)[0] == "1 / 5"
-  expect saved_moves(late).size == 2 and saved_moves(late)[..1] == moves("1a7")
-  early.reload()
-  expect shown(early) == shown(late)
+  idle.click("Column 7")
+  expect saved_moves(idle) == moves("1a1")
+  expect becomes_true(2s, () => playing.is_visible("Plum pushes"))
+  wait(25s)
+  expect saved_moves(idle).size == 2 and shown(idle) == shown(playing)
+}
+
+test "if that tab is closed first, the page answers in the other" {
+  set_time_limit(120s)
+  (closing, other) = (open_page(), open_page())
+  closing.click("Column 1")
+  closing.close()
+  wait_for_calm(other)
+  expect saved_moves(other).size == 2 and other.is_visible("Your turn")
+}
+
+test "a tab that hasn't yet heard of a change catches up, and doesn't save over it" {
+  set_time_limit(120s)
+  tab = open_after("1a4")
+  newer = moves("1a4 3a1 2b1")
+  tab.store(
+    :local,
+    "duel",
+    "\{\"opponent\":\"friend\",\"moves\":{json.encode(newer)}}",
+    is_heard: false,
+  )
+  match each(Deed.push, :undo, :new_game, :reload) {
+    :push => tab.click("Column 7")
+    :undo => tab.click("Undo")
+    :new_game => start_game(tab, "Friend")
+    :reload => tab.reload()
+  }
+
+  expect saved_moves(tab) == newer and scores(tab) == ["2", "2"]
 }
 
 test "Undo in a tab that was left open takes back one push, and not the game played since" {
@@ -73,18 +97,18 @@ test "Undo in a tab that was left open takes back one push, and not the game pla
   expect saved_moves(left_open) == moves("1a4 3a1")
 }
 
-type Deed = push | undo | new_game | reload
-data Step { is_in_first_tab: Bool, deed: Deed }
-
-test "whichever tab each thing is done in, they all add up to one game" (steps: [Step; 5]) {
+// Every frame is painted in Chromium, so this draws a few long runs and not hundreds of short ones.
+test "whichever tab each thing is done in, they all add up to one game" {
   set_time_limit(120s)
-  (first, second) = (open_after("1a4 2a7"), open_page())
-  var expected = moves("1a4 2a7")
-  for step in steps {
-    tab = if step.is_in_first_tab { first } else { second }
-    match step.deed {
+  script = "3a7 3a3 1b7 3b3 3c7 2c3 3a6 2a1 2a7 3a7 2a2 1a3 2b2 1a5 2c2 1a3".words().list()
+  (first, second) = (open_after("3a7 3a3"), open_page())
+  var expected = moves("3a7 3a3")
+  var rng = random.new(each(0..3))
+  for _ in 0..14 {
+    tab = [first, second][rng.below(2)]
+    match [Deed.push, :push, :push, :undo, :undo, :new_game, :reload][rng.below(7)] {
       :push => {
-        word = ["1a4", "2a7", "3b1", "1b1", "2c4", "3c2", "1a6"][expected.size]
+        word = script[expected.size]
         push(tab, word)
         expected.extend(moves(word))
       }
