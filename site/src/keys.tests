@@ -1,5 +1,6 @@
-import test_tabs { wait }
-import ./driving { gauges, open_for_two, scores, wait_for_calm }
+import test_tabs { BrowserTab, wait }
+import ./driving { gauges, open_after, open_for_two, scores, wait_for_calm }
+import ./saving { saved_moves }
 
 with test_tabs
 
@@ -39,4 +40,20 @@ test "keys do nothing to the game while the rules are open" {
   tab.press("u")
   tab.press("escape")
   expect not tab.is_visible("How to play") and scores(tab) == ["1", "0"]
+}
+
+fn hold(tab: BrowserTab, key: Str) {
+  tab.key_down(key)
+  for _ in 0..4 {
+    wait(500ms)
+    tab.key_repeat(key)
+  }
+
+  tab.key_up(key)
+}
+
+test "holding U takes back one push" {
+  tab = open_after("1a1 1a7 1b1 1b7")
+  hold(tab, "u")
+  expect saved_moves(tab).size == 3
 }
