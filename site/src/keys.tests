@@ -42,13 +42,11 @@ test "keys do nothing to the game while the rules are open" {
   expect not tab.is_visible("How to play") and scores(tab) == ["1", "0"]
 }
 
+// It waits for a push to play out, after which one repeat could aim and a second could push.
 fn hold(tab: BrowserTab, key: Str) {
   tab.key_down(key)
-  for _ in 0..4 {
-    wait(500ms)
-    tab.key_repeat(key)
-  }
-
+  wait(800ms)
+  for _ in 0..2 { tab.key_repeat(key) }
   tab.key_up(key)
 }
 
@@ -56,4 +54,19 @@ test "holding U takes back one push" {
   tab = open_after("1a1 1a7 1b1 1b7")
   hold(tab, "u")
   expect saved_moves(tab).size == 3
+}
+
+test "however long a key is held, it makes or takes back no more than a single press would" {
+  set_time_limit(120s)
+  all_keys: List<Text> = commands.map(command => "{command.keys}") + ["enter", "space"]
+  key = all_keys[each(0..all_keys.size)]
+  tab = open_after("1a1 1a7 1b1 1b7")
+  tab.resize(390, 760)
+  tab.press("left")
+  hold(tab, key)
+  expect saved_moves(tab).size == match key {
+    "enter" | "space" => 5
+    "u" => 3
+    else => 4
+  }
 }
