@@ -23,7 +23,11 @@ pub const commands: List<Command<Action>> = [
 var listener = shortcuts.Listener()
 
 pub fn handle(event: KeyEvent) {
-  match @listener.press(event, commands) else return {
+  pressed = @listener.press(event, commands) else return
+
+  // Only the arrows repeat while they're held. There's no Redo to mend a run of Undos.
+  if event.repeat and pressed is not :step(_) { return }
+  match pressed {
     :step(distance) => aim.focus_on(next_column(distance))
     :size(size) => aim.pick_size(size)
     :hand(hand) => aim.pick_hand(hand)

@@ -70,3 +70,9 @@ test "however long a key is held, it makes or takes back no more than a single p
     else => 4
   }
 }
+
+test "a held arrow goes on moving the aim" {
+  tab = open_for_two()
+  hold(tab, "left")
+  expect tab.is_focused("Column 2")
+}
