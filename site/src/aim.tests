@@ -1,5 +1,9 @@
 import test_tabs { BrowserTab, css, open_blank_tab, wait }
-import ./driving { gauges, open_for_two, painted, push, scores, start_game, wait_for_calm }
+import ./driving {
+  gauges, open_after, open_for_two, open_page, painted, push, scores, start_game, wait_for_calm,
+}
+import ./opponent { crossroads }
+import ./saving { saved_moves }
 
 with test_tabs
 
@@ -86,4 +90,29 @@ test "a hint that's still being worked out is dropped when the position changes"
   tab.click("Undo")
   wait(2s)
   expect tab.is_disabled("Push it") and tab.is_visible("Coral’s turn")
+}
+
+fn click_without_moving(tab: BrowserTab) {
+  tab.pointer_down()
+  tab.pointer_up()
+}
+
+test "a click doesn't push a hint's ball and hand into another column unseen" {
+  tab = open_after(crossroads)
+  tab.hover("Column 2")
+  tab.press("h")
+  wait(100ms)
+  expect tab.has_text(css(".push"), "into column 7")
+  click_without_moving(tab)
+  expect saved_moves(tab).size == 11 and tab.has_text(css(".push"), "into column 2")
+}
+
+test "a column that's pointed at during the page's turn is foretold when yours comes" {
+  tab = open_page()
+  tab.click("Column 4")
+  tab.hover("Column 2")
+  wait_for_calm(tab)
+  expect tab.has_text(css(".push"), "Coral’s hand B pushes a small ball into column 2.")
+  click_without_moving(tab)
+  expect saved_moves(tab).size == 3
 }
