@@ -116,3 +116,42 @@ test "a column that's pointed at during the page's turn is foretold when yours c
   click_without_moving(tab)
   expect saved_moves(tab).size == 3
 }
+
+type Distraction = nothing | arrow | escape | hint | undo | own_push
+
+test "whatever came before it, a press pushes just when its column's forecast was showing" {
+  set_time_limit(120s)
+  tab = open_after(crossroads)
+  tab.resize(390, 760)
+  tab.focus("Column 2")
+  tab.hover("Column 2")
+  match Distraction.all[each(0..Distraction.all.size)] {
+    :nothing => wait(100ms)
+    :arrow => tab.press("right")
+    :escape => tab.press("escape")
+    :hint => tab.press("h")
+    :undo => tab.press("u")
+    :own_push => click_without_moving(tab)
+  }
+
+  wait(100ms)
+  wait_for_calm(tab)
+  foretold = if tab.is_enabled("Push it") { tab.texts(css(".push"))[0] } else { "" }
+  made = saved_moves(tab).size
+  var pressed = 2
+  match each("mouse", "finger", "enter") {
+    "mouse" => click_without_moving(tab)
+    "finger" => tab.tap("Column 2")
+    else => {
+      pressed = [2, 3, 7].first_where(number => tab.is_focused("Column {number}"))
+        else panic("no column has the focus")
+      tab.press("enter")
+    }
+  }
+
+  if foretold.ends_with("into column {pressed}.") {
+    expect saved_moves(tab).size == made + 1 and tab.texts(css(".push")) == [foretold]
+  } else {
+    expect saved_moves(tab).size == made and tab.has_text(css(".push"), "into column {pressed}.")
+  }
+}
