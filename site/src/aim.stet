@@ -52,9 +52,8 @@ pub fn pick_size(wanted: BallSize) {
 
 pub fn pick_hand(wanted: Hand) { @picked_hand = wanted }
 
-pub fn point_at(target: Column?) {
-  if session.can_move { @column = target }
-}
+// Someone who aims while they wait gets the forecast when their turn comes.
+pub fn point_at(target: Column?) { @column = target }
 
 // Enter presses the column that has the focus, so the focus has to follow the aim.
 pub fn focus_on(target: Column) {

@@ -46,6 +46,7 @@ test "a chain plays out one escape at a time, and takes no move meanwhile" {
   wait(1500ms)
   expect gauges(tab)[..3] == ["1 / 5", "6 / 5", "0 / 0"]
   tab.click("Column 4")
+  tab.hover(css("h1"))
   wait(3s)
   expect gauges(tab) == ["4 / 5", "0 / 0", "0 / 0", "0 / 0", "1 / 5", "0 / 0", "2 / 10"]
 }

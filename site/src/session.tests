@@ -10,6 +10,7 @@ test "the page answers each push, and nobody can move for it" {
   wait(800ms)
   expect tab.is_visible("Plum is thinking…")
   tab.click("Column 1")
+  tab.hover(css("h1"))
   wait_for_calm(tab)
   expect accounts(tab) == ["11 left · 1 under · 0 flown", "11 left · 1 under · 0 flown"]
   expect tab.is_visible("Your turn")

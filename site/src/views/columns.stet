@@ -9,13 +9,14 @@ pub view Columns() {
 }
 
 view ColumnButton(column: Column) {
-  // A finger can't hover, so its first tap on a column only looks ahead.
-  var is_first_tap = false
+  // A press only looks ahead, unless this column's forecast was showing when it began. A finger
+  // can't hover, so that's always so of its first tap.
+  var only_looks = false
   live pool = gauged_pool(column)
 
   fn press() {
-    if aim.column == column and not @is_first_tap { aim.commit() } else { aim.point_at(column) }
-    @is_first_tap = false
+    if aim.column == column and not @only_looks { aim.commit() } else { aim.point_at(column) }
+    @only_looks = false
   }
 
   <button
@@ -26,10 +27,7 @@ view ColumnButton(column: Column) {
     on.focus={aim.point_at(column)}
     on.pointermove={if not event.touch { aim.point_at(column) }}
     on.pointerleave={if not event.touch { aim.point_at(none) }}
-    on.pointerup={
-      @is_first_tap = event.touch and aim.column != column
-      aim.point_at(column)
-    }
+    on.pointerdown={@only_looks = aim.forecast?.move.column != column}
     on.click={press()}
   >
     <span class="name">"{column + 1}"</span>
