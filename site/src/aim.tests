@@ -58,6 +58,13 @@ test "a move that can't be made says why" {
   expect scores(tab) == ["10", "7"]
 }
 
+test "a player whose hands all hold the column is sent to another column" {
+  tab = open_after("1a1 1a7 1b1 1b7 1c1 1c7")
+  tab.hover("Column 1")
+  expect tab.texts(css(".objection"))
+    == ["All three hands are busy holding this column. Pick another column."]
+}
+
 test "a finger's first tap looks ahead, and its second pushes" {
   tab = open_blank_tab()
   tab.add_touch_screen()
