@@ -94,6 +94,11 @@ pub fn Pool.refusal(self, player: Player, move: Move) -> Refusal? {
   claim (result is none) == rulebook.allows(self, player, move)
   claim if result is some(reason) { rulebook.forbids(reason, self, player, move) }
 
+  // Nobody is sent to try another hand unless one would do.
+  claim if result == :hand_is_there {
+    any hand: Hand { rulebook.allows(self, player, Move { ..move, hand }) }
+  }
+
   if @columns[move.column].size == pool_depth { return :column_full }
   if @held_by(player, move.hand) == move.column { return :hand_is_there }
   if @stock(player, move.size) == 0 { return :no_such_ball }
