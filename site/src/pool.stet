@@ -9,7 +9,7 @@ import ./rulebook
 pub data Move { size: BallSize, hand: Hand, column: Column }
 pub Move is Json
 
-pub type Refusal = no_such_ball | column_full | hand_is_there
+pub type Refusal = no_such_ball | column_full | hand_is_there | all_hands_are_there
 
 pub type Pool {
   // The balls that are still to be played.
@@ -100,8 +100,9 @@ pub fn Pool.refusal(self, player: Player, move: Move) -> Refusal? {
   }
 
   if @columns[move.column].size == pool_depth { return :column_full }
-  if @held_by(player, move.hand) == move.column { return :hand_is_there }
   if @stock(player, move.size) == 0 { return :no_such_ball }
+  if @holds_of(player).all(held => held == move.column) { return :all_hands_are_there }
+  if @held_by(player, move.hand) == move.column { return :hand_is_there }
   none
 }
 

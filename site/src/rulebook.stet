@@ -87,6 +87,7 @@ pub spec fn forbids(reason: Refusal, pool: Pool, player: Player, move: Move) -> 
   match reason {
     :column_full => pool.columns[move.column].size >= 5
     :hand_is_there => pool.held_by(player, move.hand) == move.column
+    :all_hands_are_there => hands_on(pool, player, move.column) == 3
     :no_such_ball => every ball in pool.supply { ball.owner != player or ball.size != move.size }
   }
 }

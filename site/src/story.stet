@@ -62,6 +62,7 @@ pub fn refusal_text(reason: Refusal, move: Move) -> Text {
   match reason {
     :column_full => "Column {move.column + 1} already reaches the floor."
     :hand_is_there => "Hand {letter_of(move.hand)} is busy holding this column. Pick another hand."
+    :all_hands_are_there => "All three hands are busy holding this column. Pick another column."
     :no_such_ball => "There are no {move.size.name} balls left."
   }
 }
