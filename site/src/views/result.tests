@@ -45,3 +45,9 @@ test "in the next game, the other player starts" {
   tab.click("Play again")
   expect scores(tab) == ["0", "0"] and tab.is_visible("Plum’s turn")
 }
+
+test "the last push of a game can be taken back without a keyboard" {
+  tab = open_after("{all_but_the_last} 2c1")
+  tab.click("Undo")
+  expect tab.count(css(".banner")) == 0 and tab.is_visible("Plum’s turn")
+}
