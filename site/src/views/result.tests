@@ -1,5 +1,6 @@
 import test_tabs { css }
 import ../driving { accounts, open_after, painted, push, scores }
+import ../saving { saved_moves }
 
 with test_tabs
 
@@ -50,4 +51,24 @@ test "the last push of a game can be taken back without a keyboard" {
   tab = open_after("{all_but_the_last} 2c1")
   tab.click("Undo")
   expect tab.count(css(".banner")) == 0 and tab.is_visible("Plum’s turn")
+}
+
+test "at every stage, the Undo button goes back to before a person's last push" {
+  set_time_limit(120s)
+  (rival, first, made, kept) = each(
+    ("friend", "coral", 0, 0),
+    ("friend", "coral", 1, 0),
+    ("friend", "plum", 23, 22),
+    ("friend", "plum", 24, 23),
+    ("paddler", "plum", 1, 1),
+    ("paddler", "coral", 12, 10),
+    ("paddler", "coral", 24, 22),
+    ("paddler", "plum", 24, 23),
+  )
+  words = "{all_but_the_last} 2c1".words().list()[..made].join(" ")
+  tab = open_after(words, rival: rival, first: first)
+  tab.resize(320, 640)
+  expect tab.is_enabled("Undo") == (kept < made)
+  if kept < made { tab.click("Undo") }
+  expect saved_moves(tab).size == kept
 }
