@@ -16,7 +16,7 @@ to look and again to push. On a keyboard, use the arrows and Enter, and see Rule
 Any press on a column whose forecast isn't showing only brings that up.
 
 Hint lines up the move that the strongest opponent would make. Undo goes back to before your last
-push.
+push, even once the game is over.
 
 The game survives a reload. Every tab shows the same game, and you can play it in any of them. The
 page answers in the tab where you pushed, or after 20 seconds in another, if that one has gone. If a

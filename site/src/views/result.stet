@@ -27,6 +27,7 @@ pub view Summary() {
       "Play again"
     </button>
     <small>"{@next_first.label} will push first."</small>
+    <button on.click={session.undo()}>"Undo"</button>
   </section>
 }
 
