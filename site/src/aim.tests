@@ -162,3 +162,12 @@ test "whatever came before it, a press pushes just when its column's forecast wa
     expect saved_moves(tab).size == made and tab.has_text(css(".push"), "into column {pressed}.")
   }
 }
+
+test "a hand that Coral picks while the push plays out isn't picked for Plum" {
+  tab = open_after("1a1 1a7")
+  tab.click("Column 3")
+  tab.click("Hand A")
+  wait_for_calm(tab)
+  tab.hover("Column 4")
+  expect tab.texts(css(".push")) == ["Plum’s hand B pushes a small ball into column 4."]
+}
