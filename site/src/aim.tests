@@ -171,3 +171,23 @@ test "a hand that Coral picks while the push plays out isn't picked for Plum" {
   tab.hover("Column 4")
   expect tab.texts(css(".push")) == ["Plum’s hand B pushes a small ball into column 4."]
 }
+
+test "whatever is picked during a push is kept for the player whose picker was showing" {
+  set_time_limit(120s)
+  tab = open_after("1a1 1a7", rival: each("friend", "paddler"))
+  tab.resize(390, 760)
+  (ball, letter) = each(("Medium", "A"), ("Large", "B"), ("Small", "C"))
+  tab.click("Column 3")
+  tab.click("{ball} ball")
+  tab.click("Hand {letter}")
+  wait_for_calm(tab)
+  if tab.is_visible("Plum’s turn") {
+    expect is_picked(tab, "Small ball") and is_picked(tab, "Hand B")
+    tab.click("Column 5")
+    wait_for_calm(tab)
+  }
+
+  expect is_picked(tab, "{ball} ball") and is_picked(tab, "Hand {letter}")
+}
+
+fn is_picked(tab: BrowserTab, label: Str) -> Bool { tab.attribute(label, "aria-pressed") == "true" }
