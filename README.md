@@ -13,7 +13,8 @@ It's written in Stet, whose pages are experimental. It has been tried only in Ch
 Pick a ball and a hand, and point at a column. The page shows the whole chain of escapes that the
 push would set off, and the scores that it would leave. Click to push. On a touch screen, tap once
 to look and again to push. On a keyboard, use the arrows and Enter, and see Rules for the other keys.
-Any press on a column whose forecast isn't showing only brings that up.
+Any press on a column whose forecast isn't showing only brings that up. Two friends each keep their
+own pick of ball and hand.
 
 Hint lines up the move that the strongest opponent would make. Undo goes back to before your last
 push, even once the game is over.

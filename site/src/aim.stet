@@ -6,8 +6,10 @@ import ./session
 import ./sounds
 import ./story
 
-var picked_size = BallSize.small
-var picked_hand: Hand? = none
+data Pick { size: BallSize = :small, hand: Hand? = none }
+
+// Each player has their own, since friends share the picker.
+var picks = [Pick {}; 2]
 pub var column: Column? = none
 
 // Whose balls and hands are on offer. While the page takes its turn, they're still the person's.
@@ -17,14 +19,16 @@ pub live player = if session.current.opponent == :friend {
   Player.coral
 }
 
-pub live size = if is_in_stock(@picked_size) {
-  @picked_size
+live picked = @picks[Int(@player)]
+
+pub live size = if is_in_stock(@picked.size) {
+  @picked.size
 } else {
-  BallSize.all.first_where(is_in_stock) else @picked_size
+  BallSize.all.first_where(is_in_stock) else @picked.size
 }
 
-live hand = @picked_hand else session.current.spare_hand(@column)
-pub live marked_hand: Hand? = if session.can_move { @hand } else { @picked_hand }
+live hand = @picked.hand else session.current.spare_hand(@column)
+pub live marked_hand: Hand? = if session.can_move { @hand } else { @picked.hand }
 
 live move: Move? = if session.can_move and @column is some(column) {
   Move { size: @size, hand: @hand, column }
@@ -47,10 +51,10 @@ pub live objection: Text? = if @move is some(move) {
 fn is_in_stock(wanted: BallSize) -> Bool { session.shown_pool.stock(@player, wanted) > 0 }
 
 pub fn pick_size(wanted: BallSize) {
-  if is_in_stock(wanted) { @picked_size = wanted }
+  if is_in_stock(wanted) { @picks[Int(@player)].size = wanted }
 }
 
-pub fn pick_hand(wanted: Hand) { @picked_hand = wanted }
+pub fn pick_hand(wanted: Hand) { @picks[Int(@player)].hand = wanted }
 
 // Someone who aims while they wait gets the forecast when their turn comes.
 pub fn point_at(target: Column?) { @column = target }
@@ -65,8 +69,8 @@ pub fn focus_on(target: Column) {
 pub fn commit() {
   turn = @forecast else return
   sounds.wake()
+  put_down()
   session.play(turn.move)
-  reset()
 }
 
 // Lines up the move that the strongest opponent would make.
@@ -77,13 +81,21 @@ pub action hint() {
 
   if not session.can_move { return }
   best = await session.move_of(:lifeguard) else return
-  @picked_size = best.size
-  @picked_hand = best.hand
+  @picks[Int(@player)] = Pick { size: best.size, hand: best.hand }
   focus_on(best.column)
 }
 
-pub fn reset() {
+// The ball stays picked, since a player often wants another like it.
+pub fn put_down() {
   hint.stop()
-  @picked_hand = none
+  @picks[Int(@player)].hand = none
   @column = none
 }
+
+// After a jump to another position, a hand may no longer hold what it did when it was picked.
+pub fn reset() {
+  put_down()
+  for edit pick in @picks { pick.hand = none }
+}
+
+pub fn forget_picks() { @picks = [Pick {}; 2] }

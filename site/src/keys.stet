@@ -31,7 +31,7 @@ pub fn handle(event: KeyEvent) {
     :step(distance) => aim.focus_on(next_column(distance))
     :size(size) => aim.pick_size(size)
     :hand(hand) => aim.pick_hand(hand)
-    :put_down => aim.reset()
+    :put_down => aim.put_down()
     :hint => aim.hint()
     :undo => session.undo()
   }

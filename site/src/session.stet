@@ -32,7 +32,7 @@ tested claim if aim.forecast is some(turn) { turn.before == @current.position }
 pub fn start(rival: Opponent, first: Player) {
   if not change_to(Duel(rival, first)) { return }
   cut_to_current()
-  aim.pick_size(:small)
+  aim.forget_picks()
 }
 
 pub fn undo() {
