@@ -141,6 +141,13 @@ pub fn Duel.spare_hand(self, column: Column?) -> Hand {
     every hand in all_hands { @position.pool.held_by(@position.mover, hand) == column }
   }
 
+  // Nobody lets go of a stack by default while they have a hand free.
+  claim every hand in all_hands {
+    if @position.pool.held_by(@position.mover, hand) is none {
+      @position.pool.held_by(@position.mover, result) is none
+    }
+  }
+
   holds = @position.pool.holds_of(@position.mover)
   able = all_hands.filter(hand => column is none or holds[hand] != column)
   able.min_by(hand => if holds[hand] is none { -1 } else { @last_use(hand) }) else 0
@@ -148,5 +155,5 @@ pub fn Duel.spare_hand(self, column: Column?) -> Hand {
 
 fn Duel.last_use(self, hand: Hand) -> Int {
   @turns.find_last_where(turn => turn.before.mover == @position.mover and turn.move.hand == hand)
-    else -1
+    else panic("a hand takes hold only by pushing")
 }

@@ -51,7 +51,13 @@ pub fn Game.round(self) -> Int {
   min(@turns_taken / 2 + 1, round_count)
 }
 
-pub fn Game.refusal(self, move: Move) -> Refusal? { @pool.refusal(@mover, move) }
+pub fn Game.refusal(self, move: Move) -> Refusal? {
+  // This is the reason that the page shows.
+  claim if result is some(reason) { rulebook.forbids(reason, @pool, @mover, move) }
+  claim if result == :hand_is_there { rulebook.allows_some_hand(@pool, @mover, move) }
+
+  @pool.refusal(@mover, move)
+}
 
 // This is the only way to make a move. The forecast and the opponent's search use it too, so what
 // they foresee is what happens.

@@ -95,9 +95,7 @@ pub fn Pool.refusal(self, player: Player, move: Move) -> Refusal? {
   claim if result is some(reason) { rulebook.forbids(reason, self, player, move) }
 
   // Nobody is sent to try another hand unless one would do.
-  claim if result == :hand_is_there {
-    any hand: Hand { rulebook.allows(self, player, Move { ..move, hand }) }
-  }
+  claim if result == :hand_is_there { rulebook.allows_some_hand(self, player, move) }
 
   if @columns[move.column].size == pool_depth { return :column_full }
   if @stock(player, move.size) == 0 { return :no_such_ball }

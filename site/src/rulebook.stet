@@ -98,6 +98,10 @@ pub spec fn allows(pool: Pool, player: Player, move: Move) -> Bool {
     and not forbids(:no_such_ball, pool, player, move)
 }
 
+pub spec fn allows_some_hand(pool: Pool, player: Player, move: Move) -> Bool {
+  any hand: Hand { allows(pool, player, Move { ..move, hand }) }
+}
+
 // The chosen ball goes in on top, and those under it sink by one. Only the chosen hand moves.
 pub spec fn is_push(before: Pool, player: Player, move: Move, after: Pool) -> Bool {
   balls = after.columns[move.column]
