@@ -23,6 +23,16 @@ The game survives a reload. Every tab shows the same game, and you can play it i
 page answers in the tab where you pushed, or after 20 seconds in another, if that one has gone. If a
 move can't be saved, the page says so, and the game goes on in that tab alone.
 
+## Questions for the owner
+
+- Is one game for each browser enough? New game in any tab replaces it in all of them. Several at
+  once would need a list of saved games.
+- Should there be a Redo? Undo, New game and Play again can't be taken back.
+- Should the page say when a save is damaged? It silently starts a new game, or stops at the first
+  forbidden move.
+- Should a forecast stay when the mouse leaves the pool? The canvas always shows the whole chain, but
+  a long one's words can outgrow their panel, and a mouse that goes to scroll it loses the forecast.
+
 ## The rules
 
 SPEC.md gives the idea. The numbers and the details are this page's own.
@@ -72,7 +82,7 @@ hold the code to it. Lift and grip are `Int`s.
 - The chart's numbers are the scores at the start and after each turn.
 - Writing a duel's save as JSON, reading it back and replaying it gives the same duel. Any other list
   of moves is followed up to the first that's forbidden.
-- Saving replaces the stored game just when that's the one that the tab last read.
+- The step that saves replaces the stored game just when that's the one that the tab last read.
 
 **The opponent**
 
@@ -80,7 +90,7 @@ hold the code to it. Lift and grip are `Int`s.
 - It judges a push by the scores at the end of its whole chain. Of the moves that it considers, it
   picks one that makes sure of the best lead, as far ahead as it looks. It considers them all,
   except that of a player's hands that are in the same place it tries only the first.
-- Hint asks for the Lifeguard's move, and no opponent looks further ahead than the Lifeguard.
+- Hint asks nobody but the Lifeguard for a move, and no opponent looks further ahead.
 
 ### Where the proofs stop
 
@@ -89,6 +99,8 @@ hold the code to it. Lift and grip are `Int`s.
 - The rulebook reads a hand's place through the code's `Pool.held_by`, which is a plain lookup.
 - Apart from Hint's, no claim is proved of a handler or a view. So it isn't proved that the page
   passes these functions the right values, or draws their answers.
+- A browser has no lock on its storage. If two tabs move within a few milliseconds of each other,
+  one of the two moves may be lost.
 
 ## What's only tested
 
@@ -101,6 +113,8 @@ hold the code to it. Lift and grip are `Int`s.
   storage.
 - That the turn being shown is the duel's latest, and that a forecast starts from its position.
   These are the two `tested claim`s in session.stet.
+- That a press makes only the push that was foretold, that only the arrows repeat, that Undo is on
+  offer at every stage, and that each friend keeps their own pick.
 - The rest of the page: forecasts and their words, gauges, scores, the drawing of the chart, which
   balls the canvas shows in a column, touch, keys, interrupted turns and six sizes of screen.
 
