@@ -23,25 +23,33 @@ The game survives a reload. Every tab shows the same game, and you can play it i
 page answers in the tab where you pushed, or after 20 seconds in another, if that one has gone. If a
 move can't be saved, the page says so, and the game goes on in that tab alone.
 
-## Questions for the owner
+## Limits
 
-- Is one game for each browser enough? New game in any tab replaces it in all of them. Several at
-  once would need a list of saved games.
-- Should there be a Redo? Undo, New game and Play again can't be taken back.
-- Should the page say when a save is damaged? It silently starts a new game, or stops at the first
-  forbidden move.
-- Should a forecast stay when the mouse leaves the pool? The canvas always shows the whole chain, but
-  a long one's words can outgrow their panel, and a mouse that goes to scroll it loses the forecast.
+- There's one game for each browser. New game in any tab replaces it in all of them.
+- There's no Redo. Undo, New game and Play again can't be taken back.
+- There's no notice of a damaged save. The page starts a new game, or stops at the first forbidden
+  move.
+- A forecast goes when the mouse leaves the pool, even to scroll the words of a long chain. The canvas
+  always shows the whole chain.
 
 ## The rules
 
 SPEC.md gives the idea. The numbers and the details are this page's own.
 
 - The pool has 7 columns, each 5 balls deep. A ball scores its depth, from 1 to 5, and only what's
-  under at the end counts. Equal scores are a draw.
+  under at the end counts. Equal scores go to whoever pushed first, since the other had the last
+  push.
 - Each player has 3 hands and 12 balls: five with a lift of 1, four of 2, and three of 3.
 - On a turn, one hand lets go of whatever it holds, and pushes a ball in at the top of another
-  column that isn't full. The balls that were there sink by one.
+  column. The balls that were there sink by one.
+- **Squeeze.** A push into a full column squeezes its deepest ball out. That slides under the shorter
+  neighboring stack that has room, or the left one on a tie, and flies if there's none. This isn't an
+  escape, and throws off no hands. It comes before any escape, so a stack that was just let go of
+  still counts as a neighbor.
+- **Pry.** Twice a game, each player may pry as they push. That takes one of the rival's hands off the
+  column pushed into, the earliest in the alphabet, and leaves it free. A pry is refused in rounds 11
+  and 12, when the player has none left, or when the rival has no hand on that column.
+- A push may both pry and squeeze. Escapes are judged only after both.
 - Each hand on a column gives it 5 grip, whoever's hand it is. A column escapes when its balls'
   lift is more than that. If several are overloaded, the leftmost goes first.
 - An escaping column throws off its hands. Its balls leave deepest first, and each slides under the
