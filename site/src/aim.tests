@@ -1,6 +1,6 @@
 import test_tabs { BrowserTab, css, open_blank_tab, wait }
 import ./driving {
-  gauges, open_after, open_for_two, open_page, painted, push, scores, start_game, wait_for_calm,
+  accounts, gauges, open_after, open_for_two, open_page, painted, push, scores, start_game, wait_for_calm,
 }
 import ./opponent { crossroads }
 import ./saving { saved_moves }
@@ -28,6 +28,26 @@ test "pointing at a column foretells the whole chain, and the move bears it out"
   expect marked_columns(tab) == []
 }
 
+test "a squeeze is foretold with the chain that follows it, and the move bears it out" {
+  set_time_limit(120s)
+  tab = open_after("3a4 3a4 1c4 3b5 1b4 2c5 3a3 3b4 3c6")
+  tab.click("Hand C")
+  tab.hover("Column 4")
+  expect tab.texts(css(".rough, .commentary li")) == [
+    "Coral’s large ball is squeezed out, and slides under column 3.",
+    "Column 3 is overloaded, 6 to 5. 2 balls fly.",
+    "Column 5 is abandoned. 1 ball slides under column 6, 1 ball flies.",
+    "Column 6 is overloaded, 6 to 5. 2 balls fly.",
+  ]
+  expect tab.texts(css(".swing")) == ["Coral 12 → 7", "Plum 8 → 8"]
+  expect gauges(tab) == ["0 / 0", "0 / 0", "6 / 5", "9 / 20", "5 / 0", "6 / 5", "0 / 0"]
+
+  tab.click("Column 4")
+  wait_for_calm(tab)
+  expect scores(tab) == ["7", "8"] and painted(tab, 4) == [:plum, :plum, :coral, :coral, :plum]
+  expect accounts(tab) == ["7 left · 2 under · 3 flown", "7 left · 3 under · 2 flown"]
+}
+
 // The columns that the canvas has tinted yellow.
 fn marked_columns(tab: BrowserTab) -> List<Int> {
   wait(1s)
@@ -51,8 +71,6 @@ test "a move that can't be made says why" {
   set_time_limit(120s)
   tab = open_for_two()
   push(tab, "1a1 1a1 1b1 1b1 1c1 1c4")
-  tab.click("Column 1")
-  expect tab.is_visible("Column 1 already reaches the floor.")
   push(tab, "1a7 1c4")
   expect tab.is_visible("Hand C is busy holding this column. Pick another hand.")
   expect scores(tab) == ["10", "7"]

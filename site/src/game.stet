@@ -122,7 +122,7 @@ spec fn lists_moves_before(game: Game, moves: [Move], size: Int, hand: Int, colu
   }
 }
 
-// The mover has a ball, and hand A can be holding only one of the columns that have room.
+// The mover has a ball, and hand A can be holding only one of the first two columns.
 pub proof fn there_is_a_move(game: Game) {
   require not game.is_over()
   claim any move: Move {
@@ -130,10 +130,8 @@ pub proof fn there_is_a_move(game: Game) {
   }
 
   if game.pool.supply.first_where(ball => ball.owner == game.mover) is some(ball) {
-    pool.there_is_room(game.pool, game.pool.held_by(game.mover, 0))
-    prove any column: Column {
-      rulebook.allows(game.pool, game.mover, Move { size: ball.size, hand: 0, column })
-    }
+    column: Column = if game.pool.held_by(game.mover, 0) == 0 { 1 } else { 0 }
+    prove rulebook.allows(game.pool, game.mover, Move { size: ball.size, hand: 0, column })
   }
 }
 

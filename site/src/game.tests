@@ -13,6 +13,40 @@ test "nobody has won before the end" {
   expect played("1a1").lead(:coral) == 1 and played("1a1").winner() is none
 }
 
+// The pool, the balls that have flown, and Coral's and Plum's scores.
+fn outcome(words: Str) -> (Text, Text, Int, Int) {
+  end = played(words).pool
+  (sketch(end), spell(end.flown), end.score(:coral), end.score(:plum))
+}
+
+// Each escape's column, counting from 1, with its lift and grip.
+fn chain_of(words: Str, last: Str) -> List<(Int, Int, Int)> {
+  turn = played(words).play(move(last))
+  turn.escapes.map(escape => (escape.column + 1, escape.lift(), escape.grip()))
+}
+
+test "a squeezed ball with no neighbor flies, and throws off no hands" {
+  expect outcome("1a4 1a4 1b4 1b4 1c4 2c4") == ("|||p2 c1 p1 c1 p1|||", "c1", 6, 9)
+  expect played("1a4 1a4 1b4 1b4 1c4 2c4").pool.grip(3) == 30
+  expect chain_of("1a4 1a4 1b4 1b4 1c4", "2c4") == []
+}
+
+test "a squeezed ball slides under the shorter neighbor, or the left one on a tie" {
+  expect outcome("2c4 3a4 3a4 3c4 1b4 2c5 1a3 1b4") == ("||c1 c2|p1 c1 p3 c3 p3|p2||", "", 9, 10)
+  expect outcome("1b5 2b4 2c4 2a4 3a4 2c4 1c3 1c3 1c4")
+    == ("||p1 c1|c1 p2 c3 p2 c2|c1 p2||", "", 12, 9)
+}
+
+test "a squeezed ball slides under a stack that was just let go of, and escapes with it" {
+  expect chain_of("1a4 1a4 1b4 1c5 1c4 1b4 1a1", "1c4") == [(5, 2, 0)]
+}
+
+test "a squeezed ball can set off a chain" {
+  opening = "3a4 3a4 1c4 3b5 1b4 2c5 3a3 3b4 3c6"
+  expect chain_of(opening, "1c4") == [(3, 6, 5), (5, 5, 0), (6, 6, 5)]
+  expect outcome("{opening} 1c4") == ("|||p1 p3 c1 c1 p3|||", "c3 c3 p2 p3 c3", 7, 8)
+}
+
 // A second, plainer telling of the rules, which keeps a position for each ball and has no stacks.
 data Sunk { ball: Ball, column: Int, depth: Int }
 data Model { sunk: List<Sunk> = [], flown: List<Ball> = [], holds: Map<(Player, Int), Int> = Map() }
@@ -28,13 +62,15 @@ fn Model.escape(edit self, column: Int) {
   loose = @sunk.filter(one => one.column == column).sorted_by(one => -one.depth)
   @sunk.retain(one => one.column != column)
   @holds.retain((_, held) => held != column)
-  for one in loose {
-    sides = [column - 1, column + 1].filter(side => 1 <= @height(side) <= 4)
-    if one.depth > 1 and sides.min_by(side => (@height(side), side)) is some(side) {
-      @sunk.push(Sunk { ball: one.ball, column: side, depth: @height(side) + 1 })
-    } else {
-      @flown.push(one.ball)
-    }
+  for one in loose { @rehome(one) }
+}
+
+fn Model.rehome(edit self, one: Sunk) {
+  sides = [one.column - 1, one.column + 1].filter(side => 1 <= @height(side) <= 4)
+  if one.depth > 1 and sides.min_by(side => (@height(side), side)) is some(side) {
+    @sunk.push(Sunk { ball: one.ball, column: side, depth: @height(side) + 1 })
+  } else {
+    @flown.push(one.ball)
   }
 }
 
@@ -49,6 +85,7 @@ fn Model.play(edit self, owner: Player, chosen: Move) {
     depth: 1,
   })
 
+  if @sunk.find_where(one => one.depth == 6) is some(index) { @rehome(@sunk.remove(index)) }
   @holds[(owner, chosen.hand)] = chosen.column
   while [0, 1, 2, 3, 4, 5, 6].find_where(column => @is_overloaded(column)) is some(column) {
     @escape(column)
@@ -67,12 +104,16 @@ fn Model.drawn(self) -> Text {
 
 test "every game follows the model, and has a move to make until twelve rounds are up" (
   picks: [u8; 24],
+  is_crowded: Bool,
 ) {
   var position = Game(:coral), model = Model {}
   for pick in picks {
     legal = position.legal_moves()
     expect not position.is_over() and not legal.is_empty()
-    chosen = legal[pick % legal.size]
+
+    // Columns seldom fill unless the play keeps to a few of them.
+    choices = legal.filter(one => not is_crowded or one.column < 3)
+    chosen = choices[pick % choices.size]
     model.play(position.mover, chosen)
     position = position.play(chosen).after
 

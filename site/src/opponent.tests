@@ -41,10 +41,10 @@ test "it's as good when it looks three or four pushes ahead" {
 }
 
 // After these moves it's Plum's turn, and no move is best at two foresights.
-pub const crossroads = "2c4 1c7 2a1 1a3 2b5 1b6 2a4 1c1 3c6 1b5 3b1"
+pub const crossroads = "1c2 3b5 3c7 3b4 1a7 1c4 1b7 3c1 1c6 2b5 1b6"
 
 pub fn best_at_crossroads(foresight: Int) -> List<Move> {
-  notation.moves(["2c3 3c3", "2c2 3c2", "3c5", "2b7 3b7"][foresight - 1])
+  notation.moves(["1a5 2a5", "1b1 2b1", "1b6 2b6", "1b7 2b7"][foresight - 1])
 }
 
 // Whether no other move does better, for someone who looks so many pushes ahead.

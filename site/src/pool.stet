@@ -9,7 +9,7 @@ import ./rulebook
 pub data Move { size: BallSize, hand: Hand, column: Column }
 pub Move is Json
 
-pub type Refusal = no_such_ball | column_full | hand_is_there | all_hands_are_there
+pub type Refusal = no_such_ball | hand_is_there | all_hands_are_there
 
 pub type Pool {
   // The balls that are still to be played.
@@ -35,13 +35,6 @@ spec fn copies(balls: [Ball], wanted: Ball) -> Int { balls.count(ball => ball ==
 // No two balls are alike, so each is in exactly one place.
 claim every ball in all_balls { copies(all_balls, ball) == 1 }
 
-// There are too few balls to fill six columns.
-pub proof fn there_is_room(pool: Pool, apart_from: Column?) {
-  claim any column: Column {
-    column != apart_from and pool.columns[column].size < pool_depth
-  }
-}
-
 pub fn Pool.new() -> Pool {
   claim rulebook.is_start(result)
 
@@ -56,6 +49,8 @@ pub fn Pool.new() -> Pool {
 pub fn Pool.holds_of(self, player: Player) -> [Column?] { @holds[Int(player)] }
 
 pub fn Pool.held_by(self, player: Player, hand: Hand) -> Column? { @holds[Int(player)][hand] }
+
+pub fn Pool.is_full(self, column: Column) -> Bool { @columns[column].size == pool_depth }
 
 pub fn Pool.lift(self, column: Column) -> Int {
   claim result == rulebook.lift(self, column)
@@ -97,7 +92,6 @@ pub fn Pool.refusal(self, player: Player, move: Move) -> Refusal? {
   // Nobody is sent to try another hand unless one would do.
   claim if result == :hand_is_there { rulebook.allows_some_hand(self, player, move) }
 
-  if @columns[move.column].size == pool_depth { return :column_full }
   if @stock(player, move.size) == 0 { return :no_such_ball }
   if @holds_of(player).all(held => held == move.column) { return :all_hands_are_there }
   if @held_by(player, move.hand) == move.column { return :hand_is_there }
@@ -110,10 +104,21 @@ pub fn Pool.push(edit self, player: Player, move: Move) {
 
   claim rulebook.is_push(old self, player, move, self)
 
+  if @is_full(move.column) { @squeeze(move.column) }
   position = @supply.find_where(ball => ball.owner == player and ball.size == move.size)
     else panic("the ball was in stock")
   @columns[move.column].insert(0, @supply.remove(position))
   @holds[Int(player)][move.hand] = move.column
+}
+
+// The deepest ball makes way for a new one. This isn't an escape, so the hands stay on.
+fn Pool.squeeze(edit self, column: Column) {
+  ball = @columns[column].pop() else panic("only a full column is squeezed")
+  if shelter(@columns, column) is some(neighbor) {
+    @columns[neighbor].push(ball)
+  } else {
+    @flown.push(ball)
+  }
 }
 
 // Whether every column's grip is a match for its lift.

@@ -26,10 +26,10 @@ test "a new grip releases the old one" {
   expect pool.grip(1) == 0 and pool.grip(4) == 5
 }
 
-test "a push needs a ball, room for it, and a hand that isn't holding that column" {
+test "a push needs a ball and a hand that isn't holding that column, but no room" {
   pool = pushed("3a1 3b1 3c1", plum: "1a1 1b1 1c2")
   expect pool.refusal(:coral, move("3a4")) == :no_such_ball
-  expect pool.refusal(:plum, move("1c1")) == :column_full
+  expect pool.refusal(:plum, move("1c1")) is none
   expect pool.refusal(:plum, move("1c2")) == :hand_is_there
   expect pool.refusal(:coral, move("1c2")) is none
 }

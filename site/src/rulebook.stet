@@ -85,7 +85,6 @@ pub spec fn are_hands_on_balls(pool: Pool) -> Bool {
 // Whether this is a true reason to refuse the move. More than one may be.
 pub spec fn forbids(reason: Refusal, pool: Pool, player: Player, move: Move) -> Bool {
   match reason {
-    :column_full => pool.columns[move.column].size >= 5
     :hand_is_there => pool.held_by(player, move.hand) == move.column
     :all_hands_are_there => hands_on(pool, player, move.column) == 3
     :no_such_ball => every ball in pool.supply { ball.owner != player or ball.size != move.size }
@@ -93,8 +92,7 @@ pub spec fn forbids(reason: Refusal, pool: Pool, player: Player, move: Move) -> 
 }
 
 pub spec fn allows(pool: Pool, player: Player, move: Move) -> Bool {
-  not forbids(:column_full, pool, player, move)
-    and not forbids(:hand_is_there, pool, player, move)
+  not forbids(:hand_is_there, pool, player, move)
     and not forbids(:no_such_ball, pool, player, move)
 }
 
@@ -102,18 +100,33 @@ pub spec fn allows_some_hand(pool: Pool, player: Player, move: Move) -> Bool {
   any hand: Hand { allows(pool, player, Move { ..move, hand }) }
 }
 
-// The chosen ball goes in on top, and those under it sink by one. Only the chosen hand moves.
+// All that a move does before any escape is judged.
 pub spec fn is_push(before: Pool, player: Player, move: Move, after: Pool) -> Bool {
-  balls = after.columns[move.column]
+  sinks_balls(before, player, move, after) and moves_hands(before, player, move, after)
+}
+
+// The chosen ball goes in on top, and those under it sink by one. A fifth is squeezed out.
+spec fn sinks_balls(before: Pool, player: Player, move: Move, after: Pool) -> Bool {
+  (stack, balls) = (before.columns[move.column], after.columns[move.column])
   is_on_top = balls.size > 0
     and balls[0].owner == player
     and balls[0].size == move.size
-    and balls[1..] == before.columns[move.column]
+    and balls[1..] == stack[..min(stack.size, 4)]
+  around = surroundings(before.columns, before.flown, move.column)
+  squeezed = if stack.size == 5 { after_ball(around, stack[4], false) } else { around }
   others_stay = every other: Column {
-    other == move.column or after.columns[other] == before.columns[other]
+    move.column - 1 <= other <= move.column + 1 or after.columns[other] == before.columns[other]
   }
 
-  one_hand_moves = every owner: Player {
+  is_on_top
+    and surroundings(after.columns, after.flown, move.column) == squeezed
+    and others_stay
+    and after.supply.size == before.supply.size - 1
+}
+
+// Only the chosen hand moves.
+spec fn moves_hands(before: Pool, player: Player, move: Move, after: Pool) -> Bool {
+  every owner: Player {
     every hand: Hand {
       if owner == player and hand == move.hand {
         after.held_by(owner, hand) == move.column
@@ -122,12 +135,6 @@ pub spec fn is_push(before: Pool, player: Player, move: Move, after: Pool) -> Bo
       }
     }
   }
-
-  is_on_top
-    and others_stay
-    and one_hand_moves
-    and after.flown == before.flown
-    and after.supply.size == before.supply.size - 1
 }
 
 // The hands on the column come off, and all the others stay where they were.

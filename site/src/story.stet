@@ -1,10 +1,10 @@
 // What a turn does, as a list of hops and in words.
 import ./game { Turn }
-import ./pieces { Ball, Column, letter_of }
+import ./pieces { Ball, Column, letter_of, pool_depth }
 import ./pool { Move, Refusal }
 import ./scene { Place, place_of }
 
-// One ball's way out of an escaping column.
+// One ball's way out of a column that escapes or is squeezed.
 pub data Hop { ball: Ball, column: Column, row: Int, to: Place }
 
 // `link` counts along the turn's chain of escapes.
@@ -20,6 +20,13 @@ pub fn hops(turn: Turn, link: Size) -> List<Hop> {
   })
 }
 
+// The way that the deepest ball goes, if the push is into a full column.
+pub fn squeezed_hop(turn: Turn) -> Hop? {
+  (column, row) = (turn.move.column, pool_depth - 1)
+  ball = try turn.before.pool.columns[column].get(row)
+  Hop { ball, column, row, to: place_of(turn.pool_after(0), ball) }
+}
+
 pub fn push_text(turn: Turn) -> Text {
   (mover, move) = (turn.before.mover, turn.move)
   release = if turn.before.pool.held_by(mover, move.hand) is some(held) {
@@ -30,6 +37,12 @@ pub fn push_text(turn: Turn) -> Text {
 
   "{mover.label}’s hand {letter_of(move.hand)} {release}"
     + "pushes a {move.size.name} ball into column {move.column + 1}."
+}
+
+pub fn squeeze_text(turn: Turn) -> Text? {
+  hop = try squeezed_hop(turn)
+  way = if hop.to is :water(column, _) { "slides under column {column + 1}" } else { "flies" }
+  "{hop.ball.owner.label}’s {hop.ball.size.name} ball is squeezed out, and {way}."
 }
 
 pub fn cause_text(turn: Turn, link: Size) -> Text {
@@ -60,7 +73,6 @@ pub fn effect_text(turn: Turn, link: Size) -> Text {
 
 pub fn refusal_text(reason: Refusal, move: Move) -> Text {
   match reason {
-    :column_full => "Column {move.column + 1} already reaches the floor."
     :hand_is_there => "Hand {letter_of(move.hand)} is busy holding this column. Pick another hand."
     :all_hands_are_there => "All three hands are busy holding this column. Pick another column."
     :no_such_ball => "There are no {move.size.name} balls left."

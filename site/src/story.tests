@@ -19,3 +19,9 @@ test "an overloaded column with no neighbors flies whole" {
   expect cause_text(turn, 0) == "Column 2 is overloaded, 6 to 5."
   expect effect_text(turn, 0) == "2 balls fly."
 }
+
+test "a squeeze says whose ball goes, and a push that only fills a column is none" {
+  expect squeeze_text(played("1a4 1a4 1b4 1b4 1c4").play(move("2c4")))
+    == "Coral’s small ball is squeezed out, and flies."
+  expect squeeze_text(played("1a4 1a4 1b4 1b4").play(move("1c4"))) is none
+}

@@ -14,7 +14,8 @@ h2 small { color: var(--ink); font-size: 0.78em; font-weight: 400; }
   white-space: nowrap;
 }
 
-.push, .holds, li { font-size: 0.9em; }
+.push, .rough, .holds, li { font-size: 0.9em; }
+.rough { padding-left: 0.5em; border-left: 0.3em solid #ff9ad5; font-weight: 700; }
 .holds { color: #0b7250; font-weight: 700; }
 .objection { padding: 0.5em 0.7em; border-radius: 0.6em; background: #fff0c2; }
 
