@@ -43,7 +43,7 @@ pub live forecast: Turn? = if @move is some(move) {
 }
 
 pub live objection: Text? = if @move is some(move) {
-  session.position.refusal(move).map(reason => story.refusal_text(reason, move))
+  session.position.refusal(move).map(reason => story.refusal_text(reason, session.position, move))
 } else {
   none
 }

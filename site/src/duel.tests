@@ -27,3 +27,10 @@ test "the page's own opening can't be taken back" {
   duel.take_back()
   expect duel.turns.size == 1 and duel.position.mover == :coral and not duel.can_take_back()
 }
+
+test "taking back a pry and the page's answering pry returns both" {
+  var duel = replay(:paddler, :plum, moves("1a4 1a4! 1a4!"))
+  expect Player.all.map(player => duel.position.pool.pries_left(player)) == [1, 1]
+  duel.take_back()
+  expect Player.all.map(player => duel.position.pool.pries_left(player)) == [2, 2]
+}

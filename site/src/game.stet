@@ -1,5 +1,5 @@
 // Turns, rounds and who wins.
-import ./pieces { BallSize, Column, Player, column_count, hands_each, round_count }
+import ./pieces { BallSize, Column, Hand, Player, column_count, hands_each, round_count }
 import ./pool { Escape, Move, Pool, Refusal }
 import ./rulebook
 
@@ -20,11 +20,17 @@ pub type Turn {
   pub readonly after: Game,
 }
 
-// The pool once the ball is in, and so many columns have escaped.
+// The pool once the push is made, with any pry and squeeze, and so many columns have escaped.
 pub fn Turn.pool_after(self, escaped: Size) -> Pool {
   claim identical(result, rulebook.pool_after(escaped, @escapes, @after.pool))
 
   @escapes.get(escaped)?.before else @after.pool
+}
+
+// The rival's hand that this turn pries off, if any.
+pub fn Turn.pried_hand(self) -> Hand? {
+  if not @move.pries { return none }
+  @before.pool.first_hand_on(@before.mover.rival(), @move.column)
 }
 
 pub fn Game.new(first: Player) -> Game {
@@ -106,6 +112,8 @@ pub fn Game.legal_moves(self) -> List<Move> {
 
         move = Move { size, hand, column }
         if @refusal(move) is none { moves.push(move) }
+        pry = Move { ..move, pries: true }
+        if @refusal(pry) is none { moves.push(pry) }
       }
     }
   }
@@ -126,7 +134,7 @@ spec fn lists_moves_before(game: Game, moves: [Move], size: Int, hand: Int, colu
 pub proof fn there_is_a_move(game: Game) {
   require not game.is_over()
   claim any move: Move {
-    move.hand == 0 and rulebook.allows(game.pool, game.mover, move)
+    move.hand == 0 and not move.pries and rulebook.allows(game.pool, game.mover, move)
   }
 
   if game.pool.supply.first_where(ball => ball.owner == game.mover) is some(ball) {

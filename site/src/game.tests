@@ -1,5 +1,5 @@
-import ./notation { move, played, sketch, spell }
-import ./pieces { Ball }
+import ./notation { grips, move, played, seesaw, sketch, spell }
+import ./pieces { Ball, all_hands }
 import ./pool { Refusal }
 
 test "the players take turns, and a round is one push by each" {
@@ -47,9 +47,42 @@ test "a squeezed ball can set off a chain" {
   expect outcome("{opening} 1c4") == ("|||p1 p3 c1 c1 p3|||", "c3 c3 p2 p3 c3", 7, 8)
 }
 
+test "a pry frees the rival's earliest hand on the column, and may come with a squeeze" {
+  both = "1a4 1a4 1b4 1b4 1c4 2c4!"
+  expect outcome(both) == ("|||p2 c1 p1 c1 p1|||", "c1", 6, 9)
+  expect grips(played(both).pool) == "-44 444"
+  expect Player.all.map(player => played(both).pool.pries_left(player)) == [2, 1]
+  expect grips(played("1c4 1a7 1a1 1b7 1b4 1c4!").pool) == "1-4 774"
+}
+
+test "escapes are judged after the pry" {
+  expect chain_of("3a4", "3a4") == [] and chain_of("3a4", "3a4!") == [(4, 6, 5)]
+  expect outcome("3a4 3a4!") == ("||||||", "c3 p3", 0, 0)
+}
+
+test "a pry needs a rival's hand on the column, and a pry to spend" {
+  expect played("3a4").play(move("3a5!")) fails Refusal.no_hand_to_pry
+  expect played("3a4 1a5").play(move("1b4!")) fails Refusal.no_hand_to_pry
+  spent = played("1a4 1a4! 1a4 1b4! 1a4")
+  expect spent.refusal(move("1c4!")) == :no_pry_left and spent.refusal(move("1c4")) is none
+}
+
+test "each player may pry in round 10, and not in rounds 11 and 12" {
+  expect played(seesaw(18)).refusal(move("3a7!")) is none
+  expect played(seesaw(19)).refusal(move("3a2!")) is none
+  (made, pry) = each((20, "3a6!"), (21, "3a1!"), (22, "3a7!"), (23, "3a2!"))
+  expect played(seesaw(made)).refusal(move(pry)) == :too_late_to_pry
+}
+
 // A second, plainer telling of the rules, which keeps a position for each ball and has no stacks.
 data Sunk { ball: Ball, column: Int, depth: Int }
-data Model { sunk: List<Sunk> = [], flown: List<Ball> = [], holds: Map<(Player, Int), Int> = Map() }
+
+data Model {
+  sunk: List<Sunk> = [],
+  flown: List<Ball> = [],
+  holds: Map<(Player, Int), Int> = Map(),
+  priers: List<Player> = [],
+}
 
 fn Model.height(self, column: Int) -> Int { @sunk.count(one => one.column == column) }
 
@@ -74,6 +107,16 @@ fn Model.rehome(edit self, one: Sunk) {
   }
 }
 
+fn Model.rival_hand(self, owner: Player, column: Int) -> (Player, Int)? {
+  @holds.keys().filter(key => key.0 != owner and @holds.get(key) == column).min_by(key => key.1)
+}
+
+fn Model.may_pry(self, owner: Player, column: Int) -> Bool {
+  @sunk.size + @flown.size < 20
+    and @priers.count(prier => prier == owner) < 2
+    and @rival_hand(owner, column) is not none
+}
+
 fn Model.play(edit self, owner: Player, chosen: Move) {
   for edit one in @sunk {
     if one.column == chosen.column { one.depth += 1 }
@@ -86,6 +129,11 @@ fn Model.play(edit self, owner: Player, chosen: Move) {
   })
 
   if @sunk.find_where(one => one.depth == 6) is some(index) { @rehome(@sunk.remove(index)) }
+  if chosen.pries and @rival_hand(owner, chosen.column) is some(pried) {
+    _ = @holds.swap_remove(pried)
+    @priers.push(owner)
+  }
+
   @holds[(owner, chosen.hand)] = chosen.column
   while [0, 1, 2, 3, 4, 5, 6].find_where(column => @is_overloaded(column)) is some(column) {
     @escape(column)
@@ -110,6 +158,9 @@ test "every game follows the model, and has a move to make until twelve rounds a
   for pick in picks {
     legal = position.legal_moves()
     expect not position.is_over() and not legal.is_empty()
+    for one in legal {
+      expect legal.has(Move { ..one, pries: true }) == model.may_pry(position.mover, one.column)
+    }
 
     // Columns seldom fill unless the play keeps to a few of them.
     choices = legal.filter(one => not is_crowded or one.column < 3)
@@ -122,6 +173,10 @@ test "every game follows the model, and has a move to make until twelve rounds a
     for player in Player.all {
       expect position.pool.score(player)
         == model.sunk.filter(one => one.ball.owner == player).sum(one => one.depth)
+      expect position.pool.pries_left(player) == 2 - model.priers.count(prier => prier == player)
+      for hand in all_hands {
+        expect position.pool.held_by(player, hand) == model.holds.get((player, hand))
+      }
     }
   }
 

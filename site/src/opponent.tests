@@ -40,7 +40,8 @@ test "it's as good when it looks three or four pushes ahead" {
   for turns in [19, 20, 21] { expect_best_move(after_picks(rng.bytes(turns)), 4) }
 }
 
-// After these moves it's Plum's turn, and no move is best at two foresights.
+// After these moves it's Plum's turn, and no move is best at two foresights. No pry does better
+// than these moves, though some do as well.
 pub const crossroads = "1c2 3b5 3c7 3b4 1a7 1c4 1b7 3c1 1c6 2b5 1b6"
 
 pub fn best_at_crossroads(foresight: Int) -> List<Move> {
@@ -59,7 +60,8 @@ test "at the crossroads, each foresight has best moves of its own" {
   legal = position.legal_moves()
   values = legal.map(move => -slow_outlook(try_out(position, move).after, foresight - 1))
   for index, move in legal {
-    expect (values[index] == values.max()) == best_at_crossroads(foresight).has(move)
+    expect (values[index] == values.max() and not move.pries)
+      == best_at_crossroads(foresight).has(move)
   }
 }
 

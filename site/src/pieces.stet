@@ -5,6 +5,8 @@ pub const column_count = 7
 pub const pool_depth = 5
 pub const hands_each = 3
 pub const grip_of_hand = 5
+pub const pries_each = 2
+pub const last_round_to_pry = 10
 
 pub type Column = Int where 0 <= it < column_count
 pub type Hand = Int where 0 <= it < hands_each

@@ -1,15 +1,21 @@
-// Where every ball and hand is, and the steps that move them.
+// Where every ball and hand is, how many pries are left, and the steps that change them.
 import json { Json }
 import ./pieces {
-  Ball, BallSize, Column, Hand, Player, all_balls, column_count, grip_of_hand, hands_each,
-  pool_depth,
+  Ball, BallSize, Column, Hand, Player, all_balls, all_hands, column_count, grip_of_hand,
+  hands_each, last_round_to_pry, pool_depth, pries_each, round_count,
 }
 import ./rulebook
 
-pub data Move { size: BallSize, hand: Hand, column: Column }
+pub data Move { size: BallSize, hand: Hand, column: Column, pries: Bool = false }
 pub Move is Json
 
-pub type Refusal = no_such_ball | hand_is_there | all_hands_are_there
+pub type Refusal =
+  | no_such_ball
+  | hand_is_there
+  | all_hands_are_there
+  | no_pry_left
+  | too_late_to_pry
+  | no_hand_to_pry
 
 pub type Pool {
   // The balls that are still to be played.
@@ -20,7 +26,10 @@ pub type Pool {
   pub readonly flown: List<Ball>,
   // The column that each of a player's hands is holding, if any.
   holds: [[Column?; hands_each]; 2],
+  // How many more times each player may pry.
+  pries: [Int; 2],
 }
+  claim every left in @pries { 0 <= left <= 2 }
   claim @columns.size == column_count
   claim every balls in @columns { balls.size <= pool_depth }
   claim @supply.size + @columns.sum(balls => balls.size) + @flown.size == 24
@@ -43,12 +52,20 @@ pub fn Pool.new() -> Pool {
     columns: List.filled(column_count, List<Ball>()),
     flown: [],
     holds: [[none; hands_each]; 2],
+    pries: [pries_each; 2],
   }
 }
 
 pub fn Pool.holds_of(self, player: Player) -> [Column?] { @holds[Int(player)] }
 
 pub fn Pool.held_by(self, player: Player, hand: Hand) -> Column? { @holds[Int(player)][hand] }
+
+// Of the player's hands on the column, the earliest in the alphabet.
+pub fn Pool.first_hand_on(self, player: Player, column: Column) -> Hand? {
+  all_hands.first_where(hand => @held_by(player, hand) == column)
+}
+
+pub fn Pool.pries_left(self, player: Player) -> Int { @pries[Int(player)] }
 
 pub fn Pool.is_full(self, column: Column) -> Bool { @columns[column].size == pool_depth }
 
@@ -85,6 +102,18 @@ pub fn Pool.score(self, player: Player) -> Int {
   points
 }
 
+// Why the player can't pry on their next push, whichever column it's into.
+pub fn Pool.bar_to_prying(self, player: Player) -> Refusal? {
+  claim (result is none) == rulebook.may_still_pry(self, player)
+
+  if @pries_left(player) == 0 { return :no_pry_left }
+
+  // A player has one ball for each round that they've yet to push in.
+  next_round = round_count + 1 - @supply.count(ball => ball.owner == player)
+  if next_round > last_round_to_pry { return :too_late_to_pry }
+  none
+}
+
 pub fn Pool.refusal(self, player: Player, move: Move) -> Refusal? {
   claim (result is none) == rulebook.allows(self, player, move)
   claim if result is some(reason) { rulebook.forbids(reason, self, player, move) }
@@ -93,6 +122,11 @@ pub fn Pool.refusal(self, player: Player, move: Move) -> Refusal? {
   claim if result == :hand_is_there { rulebook.allows_some_hand(self, player, move) }
 
   if @stock(player, move.size) == 0 { return :no_such_ball }
+  if move.pries {
+    if @bar_to_prying(player) is some(reason) { return reason }
+    if @first_hand_on(player.rival(), move.column) is none { return :no_hand_to_pry }
+  }
+
   if @holds_of(player).all(held => held == move.column) { return :all_hands_are_there }
   if @held_by(player, move.hand) == move.column { return :hand_is_there }
   none
@@ -104,11 +138,20 @@ pub fn Pool.push(edit self, player: Player, move: Move) {
 
   claim rulebook.is_push(old self, player, move, self)
 
+  if move.pries { @pry(player, move.column) }
   if @is_full(move.column) { @squeeze(move.column) }
   position = @supply.find_where(ball => ball.owner == player and ball.size == move.size)
     else panic("the ball was in stock")
   @columns[move.column].insert(0, @supply.remove(position))
   @holds[Int(player)][move.hand] = move.column
+}
+
+fn Pool.pry(edit self, player: Player, column: Column) {
+  proved require @pries_left(player) > 0
+
+  hand = @first_hand_on(player.rival(), column) else panic("the rival had a hand there")
+  @holds[Int(player.rival())][hand] = none
+  @pries[Int(player)] -= 1
 }
 
 // The deepest ball makes way for a new one. This isn't an escape, so the hands stay on.
@@ -157,7 +200,7 @@ pub fn Pool.settle(edit self) -> List<Escape> {
     }
   }
 
-  claim @supply == old @supply
+  claim @supply == old @supply and @pries == old @pries
 
   var escapes = List<Escape>()
   while @first_overloaded() is some(column) {

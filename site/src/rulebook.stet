@@ -1,6 +1,7 @@
 // The rules as README.md gives them, for claims to hold the code to. None of this is built.
 // The numbers are written out, and the sums are done another way, so that one slip can't change
-// both the rule and the code. All that it takes from a pool is where each ball and hand is.
+// both the rule and the code. All that it takes from a pool is where each ball and hand is, and how
+// many pries are left.
 import ./pieces { Ball, BallSize, Column, Hand, Player }
 import ./pool { Escape, Move, Pool, Refusal }
 
@@ -19,6 +20,7 @@ pub spec fn is_start(pool: Pool) -> Bool {
     count_of_size(balls, :small) == 5
       and count_of_size(balls, :medium) == 4
       and count_of_size(balls, :large) == 3
+      and pool.pries_left(player) == 2
   }
 
   are_hands_free = every player: Player {
@@ -88,12 +90,27 @@ pub spec fn forbids(reason: Refusal, pool: Pool, player: Player, move: Move) -> 
     :hand_is_there => pool.held_by(player, move.hand) == move.column
     :all_hands_are_there => hands_on(pool, player, move.column) == 3
     :no_such_ball => every ball in pool.supply { ball.owner != player or ball.size != move.size }
+    :no_pry_left => move.pries and pool.pries_left(player) <= 0
+    :too_late_to_pry => move.pries and is_past_round_ten(pool, player)
+    :no_hand_to_pry => move.pries and every owner: Player {
+      owner == player or hands_on(pool, owner, move.column) == 0
+    }
   }
+}
+
+// A player's last two balls are for rounds 11 and 12.
+spec fn is_past_round_ten(pool: Pool, player: Player) -> Bool { balls_left(pool, player) <= 2 }
+
+pub spec fn may_still_pry(pool: Pool, player: Player) -> Bool {
+  pool.pries_left(player) >= 1 and not is_past_round_ten(pool, player)
 }
 
 pub spec fn allows(pool: Pool, player: Player, move: Move) -> Bool {
   not forbids(:hand_is_there, pool, player, move)
     and not forbids(:no_such_ball, pool, player, move)
+    and not forbids(:no_pry_left, pool, player, move)
+    and not forbids(:too_late_to_pry, pool, player, move)
+    and not forbids(:no_hand_to_pry, pool, player, move)
 }
 
 pub spec fn allows_some_hand(pool: Pool, player: Player, move: Move) -> Bool {
@@ -102,7 +119,11 @@ pub spec fn allows_some_hand(pool: Pool, player: Player, move: Move) -> Bool {
 
 // All that a move does before any escape is judged.
 pub spec fn is_push(before: Pool, player: Player, move: Move, after: Pool) -> Bool {
-  sinks_balls(before, player, move, after) and moves_hands(before, player, move, after)
+  is_paid_for = every owner: Player {
+    after.pries_left(owner) == before.pries_left(owner) - Int(move.pries and owner == player)
+  }
+
+  sinks_balls(before, player, move, after) and moves_hands(before, player, move, after) and is_paid_for
 }
 
 // The chosen ball goes in on top, and those under it sink by one. A fifth is squeezed out.
@@ -124,12 +145,20 @@ spec fn sinks_balls(before: Pool, player: Player, move: Move, after: Pool) -> Bo
     and after.supply.size == before.supply.size - 1
 }
 
-// Only the chosen hand moves.
+spec fn is_earliest_on(pool: Pool, owner: Player, hand: Hand, column: Column) -> Bool {
+  pool.held_by(owner, hand) == column
+    and (hand < 1 or pool.held_by(owner, 0) != column)
+    and (hand < 2 or pool.held_by(owner, 1) != column)
+}
+
+// The chosen hand moves, a pry frees the rival's earliest on the column, and all the others stay.
 spec fn moves_hands(before: Pool, player: Player, move: Move, after: Pool) -> Bool {
   every owner: Player {
     every hand: Hand {
       if owner == player and hand == move.hand {
         after.held_by(owner, hand) == move.column
+      } else if move.pries and owner != player and is_earliest_on(before, owner, hand, move.column) {
+        after.held_by(owner, hand) is none
       } else {
         after.held_by(owner, hand) == before.held_by(owner, hand)
       }
@@ -210,6 +239,7 @@ pub spec fn is_escape(before: Pool, column: Column, after: Pool) -> Bool {
     and is_leftmost
     and throws_off_hands(before, column, after)
     and scatters_balls(before, column, after)
+    and every player: Player { after.pries_left(player) == before.pries_left(player) }
 }
 
 pub spec fn pool_after(escaped: Int, escapes: [Escape], end: Pool) -> Pool {

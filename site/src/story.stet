@@ -1,6 +1,6 @@
 // What a turn does, as a list of hops and in words.
-import ./game { Turn }
-import ./pieces { Ball, Column, letter_of, pool_depth }
+import ./game { Game, Turn }
+import ./pieces { Ball, Column, column_count, last_round_to_pry, letter_of, pool_depth }
 import ./pool { Move, Refusal }
 import ./scene { Place, place_of }
 
@@ -39,6 +39,11 @@ pub fn push_text(turn: Turn) -> Text {
     + "pushes a {move.size.name} ball into column {move.column + 1}."
 }
 
+pub fn pry_text(turn: Turn) -> Text? {
+  hand = try turn.pried_hand()
+  "{turn.before.mover.rival().label}’s hand {letter_of(hand)} is pried off."
+}
+
 pub fn squeeze_text(turn: Turn) -> Text? {
   hop = try squeezed_hop(turn)
   way = if hop.to is :water(column, _) { "slides under column {column + 1}" } else { "flies" }
@@ -71,10 +76,32 @@ pub fn effect_text(turn: Turn, link: Size) -> Text {
   "{parts.join(", ")}."
 }
 
-pub fn refusal_text(reason: Refusal, move: Move) -> Text {
+pub fn refusal_text(reason: Refusal, position: Game, move: Move) -> Text {
   match reason {
     :hand_is_there => "Hand {letter_of(move.hand)} is busy holding this column. Pick another hand."
-    :all_hands_are_there => "All three hands are busy holding this column. Pick another column."
+    :all_hands_are_there => "All three hands are busy holding this column. "
+      + if move.pries { pry_advice(position, move) } else { "Pick another column." }
     :no_such_ball => "There are no {move.size.name} balls left."
+    :no_pry_left => "There are no pries left."
+    :too_late_to_pry => "Nobody may pry after round {last_round_to_pry}."
+    :no_hand_to_pry =>
+      "{position.mover.rival().label} has no hand on this column. {pry_advice(position, move)}"
   }
+}
+
+// The ways from a refused pry to a move that's allowed.
+fn pry_advice(position: Game, move: Move) -> Text {
+  also = match position.refusal(Move { ..move, pries: false }) {
+    some(:hand_is_there) => " and pick another hand"
+    some(:all_hands_are_there) => " and pick another column"
+    else => ""
+  }
+
+  var targets = List<Text>()
+  for column in 0..column_count {
+    if position.refusal(Move { ..move, column }) is none { targets.push("{column + 1}") }
+  }
+
+  elsewhere = if targets.is_empty() { "" } else { ", or pry in column {targets.join(" or ")}" }
+  "Switch Pry off{also}{elsewhere}."
 }

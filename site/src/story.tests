@@ -25,3 +25,25 @@ test "a squeeze says whose ball goes, and a push that only fills a column is non
     == "Coral’s small ball is squeezed out, and flies."
   expect squeeze_text(played("1a4 1a4 1b4 1b4").play(move("1c4"))) is none
 }
+
+test "a pry names the hand that comes off" {
+  position = played("1c4 1a7 1a1 1b7 1b4")
+  expect pry_text(position.play(move("1c4!"))) == "Coral’s hand B is pried off."
+  expect pry_text(position.play(move("1c4"))) is none
+}
+
+fn objection(words: Str, refused: Str) -> Text? {
+  position = played(words)
+  refusal_text(try position.refusal(move(refused)), position, move(refused))
+}
+
+test "a refused pry gets advice that leads to an allowed move" {
+  expect objection("", "1a4!") == "Plum has no hand on this column. Switch Pry off."
+  expect objection("3a4", "3a5!")
+    == "Coral has no hand on this column. Switch Pry off, or pry in column 4."
+  expect objection("1a1 1a6 1b2 1b7", "1a1!")
+    == "Plum has no hand on this column. Switch Pry off and pick another hand, or pry in column 6 or 7."
+  expect objection("1a1 1a1", "1a2!") == "Plum has no hand on this column. Switch Pry off."
+  expect objection("1a1 1a1 1b1 1b1 1c1 1c1", "1a1!")
+    == "All three hands are busy holding this column. Switch Pry off and pick another column."
+}

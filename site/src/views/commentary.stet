@@ -61,6 +61,7 @@ view Story(turn: Turn) {
     }
   </div>
   <p class="push">{story.push_text(turn)}</p>
+  if story.pry_text(turn) is some(text) { <p class="rough">{text}</p> }
   if story.squeeze_text(turn) is some(text) { <p class="rough">{text}</p> }
   if turn.escapes.is_empty() {
     <p class="holds">"Every column holds."</p>
