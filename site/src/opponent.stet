@@ -34,12 +34,22 @@ pub fn choose(position: Game, foresight: Int, seed: Int = 0) -> Move? {
     }
   }
 
+  // It spends a pry only for a lead that no move without one makes sure of.
+  claim if result is some(move) and move.pries and position.play(move) returns turn {
+    any lead: Int {
+      secures(turn, foresight, lead) and takes_a_pry(position, foresight, lead)
+    }
+  }
+
   var moves = distinct_moves(position), rng = random.new(seed)
   rng.shuffle(edit moves)
 
   var best: Move? = none
   var best_value = -unbounded
-  turns = greediest_first(position, moves)
+
+  // A move has to beat all those before it, so the pries come last.
+  turns = greediest_first(position, moves.filter(move => not move.pries))
+    + greediest_first(position, moves.filter(move => move.pries))
   for index, turn in turns {
     invariant -unbounded <= best_value <= widest_lead
     invariant every tried in turns[..index] {
@@ -103,6 +113,14 @@ spec fn can_force(position: Game, pushes: Int, goal: Int) -> Bool {
 // Whether the turn, as the first of so many pushes, makes sure of that lead for its mover.
 spec fn secures(turn: Turn, pushes: Int, goal: Int) -> Bool {
   not can_force(turn.after, pushes - 1, 1 - goal)
+}
+
+spec fn takes_a_pry(position: Game, pushes: Int, goal: Int) -> Bool {
+  every move: Move {
+    if not move.pries and is_considered(position, move) and position.play(move) returns turn {
+      not secures(turn, pushes, goal)
+    }
+  }
 }
 
 // Every judgment is made here, and never before the whole chain of escapes has run its course.

@@ -24,7 +24,12 @@ fn slow_outlook(position: Game, pushes: Int) -> Int {
 
 fn expect_best_move(position: Game, foresight: Int) {
   turn = chosen_turn(position, foresight)
-  expect -slow_outlook(turn.after, foresight - 1) == slow_outlook(position, foresight)
+  lead = slow_outlook(position, foresight)
+  expect -slow_outlook(turn.after, foresight - 1) == lead
+  if not turn.move.pries { return }
+  for move in position.legal_moves().filter(move => not move.pries) {
+    expect -slow_outlook(try_out(position, move).after, foresight - 1) < lead
+  }
 }
 
 type TurnCount = Int where 0 <= it < 24
@@ -72,6 +77,28 @@ test "it gives up a column when the end of the chain costs its rival more" {
   turn = chosen_turn(position, 1, seed: each(0..5))
   expect turn.escapes.map(escape => escape.column) == [0, 1]
   expect position.lead(:coral) == -1 and turn.after.lead(:coral) == 5
+}
+
+test "every strength pries when that does best" {
+  foresight = each(1, 2, 4)
+  move = chosen_turn(played("3c2 3a4 2a2 2b4 2a4"), foresight, seed: each(0..3)).move
+  expect move.pries and move.column == 1 and (foresight == 1 or move.hand == 2)
+}
+
+test "it keeps a pry that gains it nothing" {
+  expect not chosen_turn(played("1a1 1a4 1b4"), 1, seed: each(0..100)).move.pries
+}
+
+// A search that left out Coral's pries in the first position, or Coral's squeezes in the second,
+// would pick none of these moves.
+test "it guards against its rival's pries and squeezes" {
+  (words, foresight, best) = each(
+    ("2c4 3a1 1a4 3b7 3b4 1c1 2b1", 2, "1b1 2b1 3b1"),
+    ("2c4 3a1 1a4 3b7 3b4 1c1 2b1", 4, "1b2 2b2"),
+    ("1a5 3c4 1c5 2a4 2b5 3c5 3a7", 2, "1b4 2b4 3b4"),
+    ("1a5 3c4 1c5 2a4 2b5 3c5 3a7", 4, "1b4 1c4"),
+  )
+  expect notation.moves(best).has(chosen_turn(played(words), foresight).move)
 }
 
 test "it has no move once the game is over" { expect choose(after_picks([0; 24]), 2) is none }
