@@ -19,7 +19,7 @@ view Page() {
     <div class="poolside">
       <Stage>
         <Columns/>
-        if session.position.is_over() { <Banner/> }
+        if session.position.winner() is some(winner) { <Banner winner={winner}/> }
       </Stage>
       if session.position.is_over() { <Summary/> } else { <Picker/> }
       <Commentary/>

@@ -3,7 +3,14 @@ import ./pieces { BallSize, Column, Hand, Player, column_count, hands_each, roun
 import ./pool { Escape, Move, Pool, Refusal }
 import ./rulebook
 
-pub type Game { pub readonly pool: Pool, pub readonly mover: Player, turns_taken: Int }
+pub type Game {
+  pub readonly pool: Pool,
+  pub readonly mover: Player,
+  // This is whoever pushed first, since the other has the last push.
+  pub readonly tie_winner: Player,
+  turns_taken: Int,
+}
+  claim (@mover == @tie_winner) == (@turns_taken % 2 == 0)
   // There's no such thing as a game in the middle of an eruption.
   claim @pool.is_calm()
   claim rulebook.are_hands_on_balls(@pool)
@@ -34,14 +41,14 @@ pub fn Turn.pried_hand(self) -> Hand? {
 }
 
 pub fn Game.new(first: Player) -> Game {
-  claim rulebook.is_start(result.pool) and result.mover == first
+  claim rulebook.is_start(result.pool) and result.mover == first and result.tie_winner == first
 
   start = Pool()
   prove every player: Player { rulebook.balls_left(start, player) == 12 } by {
     rulebook.sizes_add_up(start.supply.filter(ball => ball.owner == player))
   }
 
-  Game { pool: start, mover: first, turns_taken: 0 }
+  Game { pool: start, mover: first, tie_winner: first, turns_taken: 0 }
 }
 
 pub fn Game.is_over(self) -> Bool {
@@ -90,7 +97,13 @@ pub fn Game.play(self, move: Move) -> Turn {
   var next = @pool
   next.push(@mover, move)
   escapes = next.settle()
-  after = Game { pool: next, mover: @mover.rival(), turns_taken: @turns_taken + 1 }
+  after = Game {
+    pool: next,
+    mover: @mover.rival(),
+    tie_winner: @tie_winner,
+    turns_taken: @turns_taken + 1,
+  }
+
   Turn { before: self, move, escapes, after }
 }
 
@@ -154,13 +167,14 @@ pub fn Game.lead(self, player: Player) -> Int {
   @pool.score(player) - @pool.score(player.rival())
 }
 
-// This is none for a draw, and while the game is going on.
+// This is none while the game is going on.
 pub fn Game.winner(self) -> Player? {
-  claim (result == :coral)
-    == (@is_over() and rulebook.score(@pool, :coral) > rulebook.score(@pool, :plum))
-  claim (result == :plum)
-    == (@is_over() and rulebook.score(@pool, :plum) > rulebook.score(@pool, :coral))
+  claim (result is none) == not @is_over()
+  claim if result is some(player) {
+    margin = rulebook.lead(@pool, player)
+    margin > 0 or (margin == 0 and player == @tie_winner)
+  }
 
   if not @is_over() { return none }
-  Player.all.first_where(player => @lead(player) > 0)
+  if @lead(@tie_winner) >= 0 { @tie_winner } else { @tie_winner.rival() }
 }

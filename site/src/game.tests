@@ -13,6 +13,13 @@ test "nobody has won before the end" {
   expect played("1a1").lead(:coral) == 1 and played("1a1").winner() is none
 }
 
+test "equal scores go to whoever pushed first" {
+  first = each(Player.coral, :plum)
+  var position = Game(first)
+  for next in notation.moves(seesaw(24)) { position = position.play(next).after }
+  expect position.lead(first) == 0 and position.winner() == first
+}
+
 // The pool, the balls that have flown, and Coral's and Plum's scores.
 fn outcome(words: Str) -> (Text, Text, Int, Int) {
   end = played(words).pool

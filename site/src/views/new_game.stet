@@ -32,7 +32,7 @@ pub view NewGame(on.close) {
         }
       </fieldset>
       <fieldset>
-        <legend>"Who pushes first? The other has the last word."</legend>
+        <legend>"Who pushes first, and wins a tie? The other has the last word."</legend>
         for player in Player.all {
           <label class="option {player.name}">
             <input

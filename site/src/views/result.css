@@ -1,13 +1,13 @@
 .banner {
   position: absolute;
-  bottom: calc(535 * var(--unit));
+  top: calc(-118 * var(--unit));
   left: 50%;
   display: grid;
   padding: 0.4em 1em;
   border: 0.16em solid var(--paper);
   border-radius: 0.9em;
   color: white;
-  background: var(--strong, var(--ink));
+  background: var(--strong);
   box-shadow: 0 0.2em 0 rgb(23 50 77 / 0.25);
   font-size: calc(24 * var(--unit));
   line-height: 1.15;

@@ -2,17 +2,19 @@
 import ../pieces { Player, round_count }
 import ../session
 
-pub view Banner() {
+pub view Banner(winner: Player) {
   live scores = Player.all.map(player => session.position.pool.score(player)).sorted()
 
-  <div class="banner {session.position.winner()?.name else "draw"}" role="status">
-    <b>{verdict()}</b>
+  <div class="banner {winner.name}" role="status">
+    <b>{verdict(winner)}</b>
     <span>"{@scores[1]} to {@scores[0]}"</span>
+    if @scores[0] == @scores[1] {
+      <span>"{winner.label} pushed first,"<br/>" and so takes the tie."</span>
+    }
   </div>
 }
 
-fn verdict() -> Text {
-  winner = session.position.winner() else return "It’s a draw!"
+fn verdict(winner: Player) -> Text {
   if winner == :coral and session.current.opponent != :friend { return "You win!" }
   "{winner.label} wins!"
 }

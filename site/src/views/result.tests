@@ -1,5 +1,6 @@
 import test_tabs { css }
 import ../driving { accounts, open_after, painted, push, scores }
+import ../notation { seesaw }
 import ../saving { saved_moves }
 
 with test_tabs
@@ -34,11 +35,21 @@ test "a person who beats the page is told so" {
   expect tab.texts(css(".banner > *")) == ["You win!", "21 to 11"]
 }
 
-test "equal scores are a draw" {
-  tab = open_after(
-    "1a1 1a7 1a2 1a6 1a1 1a7 1a2 1a6 1a1 1a7 2a2 2a6 2a1 2a7 2a2 2a6 2a1 2a7 3a2 3a6 3a1 3a7 3a2 3a6"
+test "equal scores go to whoever pushed first, and the result says why" {
+  (rival, first, verdict) = each(
+    ("friend", "Coral", "Coral wins!"),
+    ("friend", "Plum", "Plum wins!"),
+    ("paddler", "Coral", "You win!"),
   )
-  expect tab.texts(css(".banner > *")) == ["It’s a draw!", "1 to 1"]
+  tab = open_after(seesaw(24), rival: rival, first: first.lower_ascii())
+  expect tab.texts(css(".banner > *"))
+    == [verdict, "1 to 1", "{first} pushed first, and so takes the tie."]
+}
+
+test "during the game, the scoreboard shows who would win a tie" {
+  (first, made) = each(("coral", 0), ("coral", 3), ("plum", 3))
+  tab = open_after(seesaw(made), first: first)
+  expect tab.count(css(".tie")) == 1 and tab.texts(css(".score.{first} .tie")) == ["wins a tie"]
 }
 
 test "in the next game, the other player starts" {

@@ -9,18 +9,19 @@
 
 .score {
   display: grid;
-  grid-template: "points who" auto "points account" auto / auto 1fr;
+  grid-template: "points who" auto "points perks" auto "points account" auto / auto 1fr;
   align-items: center;
   column-gap: 0.6rem;
 }
 
 .score.coral {
-  grid-template: "who points" auto "account points" auto / 1fr auto;
+  grid-template: "who points" auto "perks points" auto "account points" auto / 1fr auto;
   text-align: right;
 }
 
 .who { grid-area: who; color: var(--shade); }
 .who small { color: inherit; font-size: 0.75rem; font-weight: 400; }
+.perks { grid-area: perks; color: var(--shade); font-size: 0.75rem; font-weight: 700; white-space: nowrap; }
 .account { grid-area: account; font-size: 0.75rem; white-space: nowrap; }
 
 .points {
@@ -39,8 +40,14 @@
 .round b { font-size: 1.3rem; }
 
 @media (max-width: 60rem) {
-  .score { grid-template: "points who" auto "account account" auto / auto 1fr; row-gap: 0.15rem; }
-  .score.coral { grid-template: "who points" auto "account account" auto / 1fr auto; }
+  .score { grid-template: "points who" auto "points perks" auto "account account" auto / auto 1fr; row-gap: 0.15rem; }
+  .score.coral { grid-template: "who points" auto "perks points" auto "account account" auto / 1fr auto; }
   .points { font-size: 1.1rem; }
   .account { font-size: min(0.7rem, 2.8vw); }
+}
+
+@media (max-width: 30rem) {
+  .score { grid-template-areas: "points who" "perks perks" "account account"; }
+  .score.coral { grid-template-areas: "who points" "perks perks" "account account"; }
+  .perks { font-size: min(0.75rem, 3.4vw); }
 }

@@ -1,4 +1,4 @@
-// The scores and the round, and where each player's twelve balls are.
+// The scores and the round, each player's balls and pries, and who would win a tie.
 import ../pieces { Player, round_count }
 import ../session
 
@@ -27,6 +27,10 @@ view Score(player: Player) {
       }
     </b>
     <b class="points">"{@pool.score(player)}"</b>
+    <small class="perks">
+      <span class="pries">"{@pool.pries_left(player).with_noun("pry", "pries")}"</span>
+      if session.position.tie_winner == player { " · " <span class="tie">"wins a tie"</span> }
+    </small>
     <small class="account">"{@waiting} left · {@under} under · {@flown} flown"</small>
   </div>
 }
