@@ -1,4 +1,4 @@
-// The move that a person is putting together: a ball, a hand and a column.
+// The move that a person is putting together: a ball, a hand, a column and perhaps a pry.
 import ./game { Turn }
 import ./pieces { BallSize, Column, Hand, Player }
 import ./pool { Move }
@@ -6,7 +6,7 @@ import ./session
 import ./sounds
 import ./story
 
-data Pick { size: BallSize = :small, hand: Hand? = none }
+data Pick { size: BallSize = :small, hand: Hand? = none, pries: Bool = false }
 
 // Each player has their own, since friends share the picker.
 var picks = [Pick {}; 2]
@@ -30,8 +30,15 @@ pub live size = if is_in_stock(@picked.size) {
 live hand = @picked.hand else session.current.spare_hand(@column)
 pub live marked_hand: Hand? = if session.can_move { @hand } else { @picked.hand }
 
+pub live pries = @picked.pries
+
+// A push that's still being shown has already used up its pry and its round.
+pub live bar_to_prying = session.current.position.pool.bar_to_prying(@player)
+
+tested claim if @pries { @bar_to_prying is none }
+
 live move: Move? = if session.can_move and @column is some(column) {
-  Move { size: @size, hand: @hand, column }
+  Move { size: @size, hand: @hand, column, pries: @pries }
 } else {
   none
 }
@@ -56,6 +63,10 @@ pub fn pick_size(wanted: BallSize) {
 
 pub fn pick_hand(wanted: Hand) { @picks[Int(@player)].hand = wanted }
 
+pub fn switch_pry() {
+  if @bar_to_prying is none { @picks[Int(@player)].pries = not @pries }
+}
+
 // Someone who aims while they wait gets the forecast when their turn comes.
 pub fn point_at(target: Column?) { @column = target }
 
@@ -70,6 +81,7 @@ pub fn commit() {
   turn = @forecast else return
   sounds.wake()
   put_down()
+  @picks[Int(@player)].pries = false
   session.play(turn.move)
 }
 
@@ -81,7 +93,7 @@ pub action hint() {
 
   if not session.can_move { return }
   best = await session.move_of(:lifeguard) else return
-  @picks[Int(@player)] = Pick { size: best.size, hand: best.hand }
+  @picks[Int(@player)] = Pick { size: best.size, hand: best.hand, pries: best.pries }
   focus_on(best.column)
 }
 
@@ -92,10 +104,11 @@ pub fn put_down() {
   @column = none
 }
 
-// After a jump to another position, a hand may no longer hold what it did when it was picked.
+// After a jump to another position, a hand may no longer hold what it did when it was picked,
+// and a pry may no longer be wanted.
 pub fn reset() {
   put_down()
-  for edit pick in @picks { pick.hand = none }
+  for edit pick in @picks { pick = Pick { size: pick.size } }
 }
 
 pub fn forget_picks() { @picks = [Pick {}; 2] }

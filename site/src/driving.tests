@@ -37,11 +37,12 @@ pub fn start_game(tab: BrowserTab, rival: Str, first: Str = "Coral") {
   tab.click("Dive in")
 }
 
-// Makes each move by its three buttons, and waits for it to play out.
+// Makes each move by its buttons, and waits for it to play out.
 pub fn push(tab: BrowserTab, words: Str) {
   for move in moves(words) {
     tab.click("{move.size.label} ball")
     tab.click("Hand {letter_of(move.hand)}")
+    if move.pries { tab.click("Pry") }
     tab.click("Column {move.column + 1}")
     wait_for_calm(tab)
   }
@@ -64,6 +65,7 @@ pub fn wait_for_calm(tab: BrowserTab) {
 
 pub fn scores(tab: BrowserTab) -> List<Text> { tab.texts(css(".points")) }
 pub fn accounts(tab: BrowserTab) -> List<Text> { tab.texts(css(".account")) }
+pub fn pries(tab: BrowserTab) -> List<Text> { tab.texts(css(".pries")) }
 pub fn gauges(tab: BrowserTab) -> List<Text> { tab.texts(css(".figures")) }
 
 // Whose balls the canvas shows in a column, from the surface down, going by their colors.

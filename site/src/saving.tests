@@ -1,5 +1,6 @@
 import test_tabs { BrowserTab, css }
-import ./driving { accounts, open_for_two, open_page, painted, push, scores, wait_for_calm }
+import ./driving { accounts, open_for_two, open_page, painted, pries, push, scores, wait_for_calm }
+import ./notation
 
 with test_tabs
 
@@ -21,6 +22,34 @@ test "a reload keeps the game" {
   tab.reload()
   expect scores(tab) == ["4", "2"] and painted(tab, 2) == [:coral, :plum, :coral]
   expect tab.is_visible("Plum’s turn")
+}
+
+test "a game saved before there were pries opens as it was, and goes on with squeezes" {
+  set_time_limit(120s)
+  tab = open_page()
+  made = notation.moves("1b2 3a1 1a2 2b1 1c2 2c1 2c6 3b5 3c2 2b1 1c6 1b5 2c2 1b1 2b7 3a6")
+  written = made.map(
+    move => json.fill(
+      `{"size":?,"hand":?,"column":?}`,
+      move.size.name,
+      Int(move.hand),
+      Int(move.column),
+    )
+  )
+  tab.store(
+    :local,
+    "duel",
+    `{"opponent":"friend","first":"coral","moves":[` + written.join(",") + "]}",
+  )
+  tab.reload()
+  expect scores(tab) == ["16", "16"] and pries(tab) == ["2 pries", "2 pries"]
+  expect tab.count(css(".coral .tie")) == 1
+
+  push(tab, "1b1")
+  tab.reload()
+  expect tab.texts(css(".rough, .commentary li b"))
+    == ["Plum’s large ball is squeezed out, and flies.", "Column 7 is abandoned."]
+  expect scores(tab) == ["16", "15"]
 }
 
 test "after a reload in the middle of a push, the push stands and the page answers it once" {

@@ -5,8 +5,8 @@
 
 .choices, .actions { display: grid; grid-template-columns: repeat(3, minmax(0, 1fr)); gap: 0.3em; }
 
-.actions { grid-area: 3 / 1 / auto / -1; grid-template-columns: repeat(3, auto); }
-.actions button { padding-inline: 0; font-size: 0.92em; font-weight: 700; }
+.actions { grid-area: 3 / 1 / auto / -1; grid-template-columns: 7.6em repeat(3, auto); }
+.actions button { height: auto; padding-inline: 0; font-size: 0.92em; font-weight: 700; }
 .actions .primary { border-color: var(--strong); background: var(--strong); }
 
 .choice {
@@ -45,9 +45,38 @@
 .hand { display: flex; align-items: center; color: var(--shade); font-size: 1.15em; font-weight: 800; }
 .hand :global(svg) { width: 1.35em; height: 1.35em; }
 
+.pry {
+  display: flex;
+  flex-wrap: wrap;
+  place-content: center;
+  align-items: center;
+  gap: 0 0.35em;
+  padding-block: 0.1em;
+  border: 2px solid #ecdfc8;
+  border-radius: 0.8em;
+  line-height: 1.1;
+  white-space: nowrap;
+  cursor: pointer;
+}
+
+.actions .pry { min-height: 2.7em; }
+.pry small { color: inherit; font-size: 0.8em; font-weight: 400; }
+.pry:enabled:hover { border-color: var(--color); }
+.pry[aria-checked="true"] { border-color: var(--strong); background: var(--tint); }
+
+/* The reason has to stay easy to read. */
+.pry:disabled { color: inherit; opacity: 1; cursor: default; }
+.pry:disabled :not(small) { opacity: 0.45; }
+
+.track { width: 2em; padding: 0.15em; border-radius: 1em; background: #839bb3; }
+.track::before { content: ""; display: block; width: 0.85em; height: 0.85em; border-radius: 50%; background: white; }
+[aria-checked="true"] .track { background: var(--strong); }
+[aria-checked="true"] .track::before { margin-left: auto; }
+
 @media (min-width: 46rem) and (orientation: landscape) {
   .picker { right: var(--beside-pool); grid-template: none / 100%; grid-auto-flow: row; }
-  .actions { grid-area: auto; margin-top: 0.3em; }
+  .actions { grid-area: auto; grid-template-columns: repeat(3, auto); }
+  .pry { grid-column: 1 / -1; margin-bottom: 0.3em; }
 }
 
 /* A phone on its side has no room for the headings. */

@@ -1,7 +1,7 @@
-// The choice of a ball and a hand.
+// The choice of a ball and a hand, and whether to pry.
 import icons { Icon }
 import ../aim
-import ../pieces { BallSize, Hand, all_hands, letter_of }
+import ../pieces { BallSize, Hand, all_hands, last_round_to_pry, letter_of }
 import ../session
 
 pub view Picker() {
@@ -15,6 +15,7 @@ pub view Picker() {
       for hand in all_hands { <HandButton hand={hand}/> }
     </div>
     <div class="actions">
+      <PrySwitch/>
       <button disabled={not session.current.can_take_back()} on.click={session.undo()}>
         "Undo"
       </button>
@@ -59,5 +60,27 @@ view HandButton(hand: Hand) {
       <Icon name={if @held is none { icons.hand } else { icons.hand_grab }}/>{letter_of(hand)}
     </span>
     <small>{@whereabouts}</small>
+  </button>
+}
+
+view PrySwitch() {
+  live note = match aim.bar_to_prying {
+    none => "{session.shown_pool.pries_left(aim.player)} left"
+    some(:too_late_to_pry) => "Not after round {last_round_to_pry}"
+    else => "None left"
+  }
+
+  <button
+    class="plain pry"
+    role="switch"
+    aria-label="Pry"
+    aria-description={@note}
+    aria-checked={aim.pries}
+    disabled={aim.bar_to_prying is not none}
+    on.click={aim.switch_pry()}
+  >
+    <span class="track"></span>
+    <b>"Pry"</b>
+    <small>{@note}</small>
   </button>
 }

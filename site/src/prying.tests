@@ -1,0 +1,135 @@
+// The Pry switch, and the counts of pries.
+import test_tabs { BrowserTab, css, open_blank_tab, wait }
+import ./driving { gauges, open_after, open_page, pries, push, scores, start_game, wait_for_calm }
+import ./notation { moves, seesaw }
+import ./opponent { crossroads }
+import ./saving { saved_moves }
+
+with test_tabs
+
+fn is_on(tab: BrowserTab) -> Bool { tab.attribute("Pry", "aria-checked") == "true" }
+
+fn note(tab: BrowserTab) -> Text { tab.texts(css(".pry small"))[0] }
+
+test "a pry is foretold, made and given back by Undo" {
+  set_time_limit(120s)
+  tab = open_after("3a4")
+  tab.click("Large ball")
+  tab.hover("Column 4")
+  expect gauges(tab)[3] == "6 / 10" and tab.is_visible("Every column holds.")
+  tab.press("p")
+  expect is_on(tab) and gauges(tab)[3] == "6 / 5" and pries(tab) == ["2 pries", "2 pries"]
+  expect tab.texts(css(".swing, .rough, .commentary li")) == [
+    "Coral 1 → 0",
+    "Plum 0 → 0",
+    "Coral’s hand A is pried off.",
+    "Column 4 is overloaded, 6 to 5. 2 balls fly.",
+  ]
+
+  tab.click("Column 4")
+  expect not is_on(tab)
+  wait_for_calm(tab)
+  expect not is_on(tab) and scores(tab) == ["0", "0"] and pries(tab) == ["2 pries", "1 pry"]
+
+  tab.click("Undo")
+  expect not is_on(tab) and gauges(tab)[3] == "3 / 5" and pries(tab) == ["2 pries", "2 pries"]
+}
+
+test "a pry with no hand to take is refused, and costs nothing" {
+  tab = open_after("3a4")
+  push(tab, "3a5!")
+  expect tab.texts(css(".objection"))
+    == ["Coral has no hand on this column. Switch Pry off, or pry in column 4."]
+  expect saved_moves(tab) == moves("3a4") and pries(tab) == ["2 pries", "2 pries"]
+  tab.click("Pry")
+  tab.click("Column 5")
+  expect saved_moves(tab) == moves("3a4 3a5")
+}
+
+test "a finger can switch Pry on between its two taps" {
+  tab = open_blank_tab()
+  tab.add_touch_screen()
+  tab.visit("/")
+  tab.set_frame_rate(2)
+  start_game(tab, "Friend")
+  push(tab, "1a4")
+  for target in ["Column 4", "Pry", "Column 4"] { tab.tap(target) }
+  expect saved_moves(tab) == moves("1a4 1a4!")
+}
+
+test "with no pry left the switch says so, after a reload and in another tab too" {
+  set_time_limit(120s)
+  (tab, other) = (open_after("1a4"), open_page())
+  push(tab, "1a4! 1a4 1b4! 1a4")
+  tab.reload()
+  for either in [tab, other] {
+    either.press("p")
+    expect pries(either) == ["2 pries", "0 pries"]
+    expect not is_on(either) and either.is_disabled("Pry") and note(either) == "None left"
+  }
+
+  push(other, "1c4")
+  expect scores(tab) == ["6", "9"] and note(tab) == "2 left"
+}
+
+test "the switch works in round 10, and then says that it's too late" {
+  tab = open_after(seesaw(19))
+  push(tab, "3a2!")
+  tab.press("p")
+  expect pries(tab) == ["2 pries", "1 pry"]
+  expect not is_on(tab) and tab.is_disabled("Pry") and note(tab) == "Not after round 10"
+}
+
+test "the switch can't be turned on while a player's last pry or tenth push plays out" {
+  (words, keys) = each(("1a4 1a4! 1a4", "p left enter p"), (seesaw(18)[..], "left enter p"))
+  tab = open_after(words)
+  for key in keys.words() { tab.press(key) }
+  expect saved_moves(tab).size == moves(words).size + 1
+  expect not is_on(tab) and tab.is_disabled("Pry")
+}
+
+test "a switch that Coral turns on while the push plays out is Coral's alone" {
+  tab = open_after("1a1 1a7")
+  tab.click("Column 3")
+  tab.click("Pry")
+  wait_for_calm(tab)
+  expect not is_on(tab)
+  push(tab, "1b7")
+  expect is_on(tab)
+}
+
+test "Undo and a new game turn the switch off, in whichever tab they're done" {
+  set_time_limit(120s)
+  tab = open_after("1a1 1a7", rival: "paddler")
+  tab.click("Pry")
+  expect is_on(tab)
+  acting = if each(true, false) { tab } else { open_page() }
+  if each(true, false) { acting.click("Undo") } else { start_game(acting, "Paddler") }
+  expect not is_on(tab)
+}
+
+test "Hint turns the switch on for a pry" {
+  tab = open_after("3c2 3a4 2a2 2b4 2a4")
+  tab.click("Hint")
+  wait(100ms)
+  expect is_on(tab) and tab.attribute("Hand C", "aria-pressed") == "true"
+  expect tab.has_text(css(".push"), "into column 2")
+}
+
+test "Hint turns the switch off for a move that needs no pry" {
+  tab = open_after(crossroads)
+  tab.click("Pry")
+  tab.click("Hint")
+  wait(100ms)
+  expect not is_on(tab) and tab.is_enabled("Push it")
+}
+
+test "the page pries, says so, and gets its pry back on Undo" {
+  set_time_limit(120s)
+  tab = open_after("3c2 3a4 2a2 2b4 2a4", rival: each("paddler", "swimmer", "lifeguard"))
+  wait_for_calm(tab)
+  expect saved_moves(tab)[5].column == 1 and pries(tab) == ["2 pries", "1 pry"]
+  expect tab.is_visible("Coral’s hand C is pried off.")
+  tab.click("Undo")
+  expect pries(tab) == ["2 pries", "2 pries"]
+}
