@@ -1,6 +1,7 @@
 import test_tabs { BrowserTab, css, open_blank_tab, wait }
 import ./driving {
-  accounts, gauges, open_after, open_for_two, open_page, painted, push, scores, start_game, wait_for_calm,
+  accounts, gauges, open_after, open_for_two, open_page, painted, push, scores, start_game,
+  wait_for_calm,
 }
 import ./opponent { crossroads }
 import ./saving { saved_moves }
@@ -46,6 +47,34 @@ test "a squeeze is foretold with the chain that follows it, and the move bears i
   wait_for_calm(tab)
   expect scores(tab) == ["7", "8"] and painted(tab, 4) == [:plum, :plum, :coral, :coral, :plum]
   expect accounts(tab) == ["7 left · 2 under · 3 flown", "7 left · 3 under · 2 flown"]
+}
+
+test "the canvas marks the pried hand and the way of the squeezed ball" {
+  set_time_limit(120s)
+  tab = open_after("1b5 2b4 2c4 2a4 3a4 2c4 1c3 1c3")
+  tab.click("Hand C")
+
+  // These are halfway along the arrows from column 4 toward Plum, and to row 2 of column 5.
+  pry = (43.5, -43.0)
+  squeeze = (65.0, 209.5)
+  expect not is_pink(tab, pry) and not is_pink(tab, squeeze)
+  tab.hover("Column 4")
+  expect not is_pink(tab, pry) and is_pink(tab, squeeze)
+  tab.press("p")
+  expect is_pink(tab, pry) and is_pink(tab, squeeze)
+}
+
+// The spot is in the units of layout.stet.
+fn is_pink(tab: BrowserTab, spot: (F64, F64)) -> Bool {
+  wait(1s)
+  canvas = tab.bounding_box(css("canvas"))
+  unit = tab.bounding_box("Column 4").width / 88.0
+  color = tab.color_at(
+    css("canvas"),
+    canvas.width / 2.0 + spot.0 * unit,
+    canvas.height - (400.0 - spot.1) * unit,
+  )
+  color.r > 240 and 140 < color.g < 170 and color.b > 200
 }
 
 // The columns that the canvas has tinted yellow.

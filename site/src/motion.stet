@@ -2,8 +2,9 @@
 import math { pi, tau }
 import ./beats { Beat }
 import ./game { Turn }
-import ./layout { Point, cell, row_height }
-import ./scene { BallPose, Scene, at_rest, place_of }
+import ./layout { Point, cell, column_x, floor_y, row_height }
+import ./scene { BallPose, HandPose, Scene, at_rest, place_of, side }
+import ./story { Hop, squeezed_hop }
 
 // How far above its place in the water a ball waits to be pushed.
 const poise_height = 92.0
@@ -20,8 +21,39 @@ pub fn during(turn: Turn, beat: Beat, progress: F64, seat_x: F64) -> Scene {
   }
 }
 
-// The ball waits over its column, which has already sunk to show where it would be.
-pub fn aiming(turn: Turn, seat_x: F64) -> Scene { lowering(turn, poise_height, 0.0, seat_x) }
+// The ball waits over its column, which has already sunk to show where it would be. A pried hand
+// and a squeezed ball are caught on their way out.
+pub fn aiming(turn: Turn, seat_x: F64) -> Scene {
+  var picture = lowering(turn, poise_height, 0.0, seat_x)
+  for edit pose in picture.hands {
+    if is_pried(turn, pose) {
+      pose = HandPose { ..pose, at: pried_spot(turn), angle: side(pose.owner) }
+    }
+  }
+
+  if squeezed_hop(turn) is some(hop) {
+    for edit pose in picture.balls {
+      if pose.ball == hop.ball { pose = pinched(hop) }
+    }
+  }
+
+  picture
+}
+
+fn is_pried(turn: Turn, pose: HandPose) -> Bool {
+  pose.owner != turn.before.mover and turn.pried_hand() == pose.hand
+}
+
+// Where a forecast shows the pried hand, which is clear of the waiting ball, on its owner's side.
+pub fn pried_spot(turn: Turn) -> Point {
+  Point(column_x(turn.move.column) + 64.0 * side(turn.before.mover.rival()), -112.0)
+}
+
+// A squeezed ball at the foot of its column, on the side that it leaves by.
+pub fn pinched(hop: Hop) -> BallPose {
+  across = if hop.to is :water(column, _) and column > hop.column { 42.0 } else { -42.0 }
+  BallPose { ball: hop.ball, at: Point(column_x(hop.column) + across, floor_y - 2.0), scale: 0.6 }
+}
 
 // The finished push, with the new ball and its hand drawn back up by `height`, and the rest of the
 // column by `column_height`.

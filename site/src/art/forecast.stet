@@ -1,23 +1,41 @@
-// The marks that show what a move would set off: which columns go, in what order, and where to.
+// The marks that show what a move would do: any pry or squeeze, and then which columns go, in what
+// order, and where to.
 import browser
 import math { tau }
 import ../game { Turn }
 import ../layout { Point, cell, column_width, column_x, floor_y }
-import ../scene { BallPose }
-import ../story { Hop, hops }
+import ../motion { pinched, pried_spot }
+import ../scene { BallPose, radius }
+import ../story { Hop, hops, squeezed_hop }
 import ./balls
 import ./brush { Pen, disc, fill, ink, label, slab, stroke, white }
+
+// A pry and a squeeze have their own color, here and in the commentary.
+const pink = "#ff9ad5"
 
 // This goes behind the balls.
 pub fn draw_lanes(pen: Pen, turn: Turn) {
   lane(pen, turn.move.column, "rgb(255 255 255 / 0.22)")
   for escape in turn.escapes { lane(pen, escape.column, "rgb(255 236 160 / 0.55)") }
+  if turn.move.pries { halo(pen, pried_spot(turn), 31.0) }
+  if squeezed_hop(turn) is some(hop) {
+    halo(pen, pinched(hop).at, 0.6 * radius(hop.ball) + 5.0)
+    ghost(pen, hop)
+  }
+
   for link in 0..turn.escapes.size {
     for hop in hops(turn, link) { ghost(pen, hop) }
   }
 }
 
 pub fn draw_routes(pen: Pen, turn: Turn, time: F64) {
+  if turn.move.pries {
+    spot = pried_spot(turn)
+    hold = Point((column_x(turn.move.column) + spot.x) / 2.0, -4.0)
+    arrow(pen, hold, hold.toward(spot, 0.72), color: pink)
+  }
+
+  if squeezed_hop(turn) is some(hop) { squeeze_route(pen, hop) }
   for link, escape in turn.escapes {
     for hop in hops(turn, link) { route(pen, hop, time) }
 
@@ -30,6 +48,11 @@ pub fn draw_routes(pen: Pen, turn: Turn, time: F64) {
 fn lane(pen: Pen, column: Int, color: Str) {
   left = column_x(column) - column_width / 2.0
   slab(pen, left + 2.0, 0.0, column_width - 4.0, floor_y - 2.0, color, radius: 10.0)
+}
+
+fn halo(pen: Pen, center: Point, size: F64) {
+  disc(pen, center, size, pink)
+  stroke(pen, 2.0, ink)
 }
 
 fn ghost(pen: Pen, hop: Hop) {
@@ -53,7 +76,14 @@ fn route(pen: Pen, hop: Hop, time: F64) {
   }
 }
 
-fn arrow(pen: Pen, from: Point, to: Point) {
+fn squeeze_route(pen: Pen, hop: Hop) {
+  from = pinched(hop).at
+  to = if hop.to is :water(column, row) { cell(column, row) } else { Point(from.x, -40.0) }
+  heading = (to - from).unit()
+  arrow(pen, from + heading * 16.0, to - heading * 18.0, color: pink)
+}
+
+fn arrow(pen: Pen, from: Point, to: Point, color: Str = white) {
   back = (from - to).unit() * 9.0
   pen.begin_path()
   pen.move_to(from.x, from.y)
@@ -62,7 +92,7 @@ fn arrow(pen: Pen, from: Point, to: Point) {
   pen.line_to(to.x, to.y)
   pen.line_to(to.x + back.x + back.y, to.y + back.y - back.x)
   stroke(pen, 9.0, ink)
-  stroke(pen, 4.5, white)
+  stroke(pen, 4.5, color)
 }
 
 fn badge(pen: Pen, center: Point, order: Int) {
