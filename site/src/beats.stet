@@ -3,9 +3,11 @@ import ./game { Turn }
 import ./pieces { Column }
 import ./pool { Pool }
 
+// A push is rough if it pries or squeezes.
 pub table BeatKind | length: Duration {
   reach            | 550ms
   push             | 700ms
+  rough_push       | 1550ms
   strain           | 500ms
   burst            | 1200ms
 }
@@ -23,8 +25,10 @@ pub fn beats_of(turn: Turn) -> List<Beat> {
   claim result[0].from == turn.before.pool and result[result.size - 1].to == turn.after.pool
   claim every index in 1..result.size { result[index].from == result[index - 1].to }
 
+  kind: BeatKind =
+    if turn.move.pries or turn.before.pool.is_full(turn.move.column) { :rough_push } else { :push }
   var beats: List<Beat> = [
-    Beat { kind: :push, column: turn.move.column, from: turn.before.pool, to: turn.pool_after(0) },
+    Beat { kind, column: turn.move.column, from: turn.before.pool, to: turn.pool_after(0) },
   ]
   for index, escape in turn.escapes {
     invariant beats.size == 1 + 2 * index and beats[2 * index].to == turn.pool_after(index)

@@ -9,13 +9,14 @@ import ./story { Hop, squeezed_hop }
 // How far above its place in the water a ball waits to be pushed.
 const poise_height = 92.0
 
+// How much of a rough push's beat is the push itself.
+pub const share_of_push = 0.45
+
 pub fn during(turn: Turn, beat: Beat, progress: F64, seat_x: F64) -> Scene {
   match beat.kind {
-    :reach => lowering(turn, poise_height, row_height, seat_x)
-    :push => {
-      height = poise_height * (1.0 - ease(phase(progress, 0.25, 0.7)))
-      lowering(turn, height, min(height, row_height), seat_x)
-    }
+    :reach => pushing_roughly(turn, 0.0, seat_x)
+    :push => pushing(turn, progress, seat_x)
+    :rough_push => pushing_roughly(turn, progress, seat_x)
     :strain => straining(beat, progress, seat_x)
     :burst => bursting(beat, progress, seat_x)
   }
@@ -53,6 +54,41 @@ pub fn pried_spot(turn: Turn) -> Point {
 pub fn pinched(hop: Hop) -> BallPose {
   across = if hop.to is :water(column, _) and column > hop.column { 42.0 } else { -42.0 }
   BallPose { ball: hop.ball, at: Point(column_x(hop.column) + across, floor_y - 2.0), scale: 0.6 }
+}
+
+fn pushing(turn: Turn, progress: F64, seat_x: F64) -> Scene {
+  height = poise_height * (1.0 - ease(phase(progress, 0.25, 0.7)))
+  lowering(turn, height, min(height, row_height), seat_x)
+}
+
+// As the new ball comes down, any pried hand is flicked away, and any squeezed ball pops out.
+fn pushing_roughly(turn: Turn, progress: F64, seat_x: F64) -> Scene {
+  start = at_rest(turn.before.pool, seat_x)
+  var picture = pushing(turn, phase(progress, 0.0, share_of_push), seat_x)
+
+  flicked = phase(progress, 0.15, 0.7)
+  for index, from in start.hands {
+    if not is_pried(turn, from) { continue }
+    edit pose = picture.hands[index]
+    pose = thrown_off(from, pose, flicked, 55.0)
+    pose.angle += 2.0 * side(from.owner) * (flicked * pi).sin()
+  }
+
+  hop = squeezed_hop(turn) else return picture
+  away = phase(progress, share_of_push, 1.0)
+  for index, from in start.balls {
+    if from.ball != hop.ball { continue }
+    edit pose = picture.balls[index]
+    pose = if progress < share_of_push {
+      from.toward(pinched(hop), ease(phase(progress, 0.17, 0.32)))
+    } else if hop.to is :deck(_) {
+      flying(pinched(hop), pose, away, force: 650.0)
+    } else {
+      bobbing_up(pinched(hop), pose, ease(away))
+    }
+  }
+
+  picture
 }
 
 // The finished push, with the new ball and its hand drawn back up by `height`, and the rest of the
@@ -111,16 +147,26 @@ fn bursting(beat: Beat, progress: F64, seat_x: F64) -> Scene {
   thrown = phase(progress, 0.0, 0.6)
   for index, from in start.hands {
     if beat.from.held_by(from.owner, from.hand) != beat.column { continue }
-    edit pose = picture.hands[index]
-    pose = from.toward(pose, ease(thrown))
-    pose.at.y -= 110.0 * (thrown * pi).sin()
+    picture.hands[index] = thrown_off(from, picture.hands[index], thrown, 110.0)
   }
 
   picture
 }
 
+fn thrown_off(from: HandPose, to: HandPose, progress: F64, height: F64) -> HandPose {
+  var pose = from.toward(to, ease(progress))
+  pose.at.y -= height * (progress * pi).sin()
+  pose
+}
+
+// The ball skids along the floor, and then floats up under its new stack.
+fn bobbing_up(from: BallPose, to: BallPose, progress: F64) -> BallPose {
+  corner = BallPose { ..to, at: Point(to.at.x, from.at.y), scale: from.scale }
+  from.toward(corner, progress).toward(corner.toward(to, progress), progress)
+}
+
 // The ball rises straight out of the water, and then arcs over to the deck.
-fn flying(from: BallPose, to: BallPose, progress: F64) -> BallPose {
+fn flying(from: BallPose, to: BallPose, progress: F64, force: F64 = 900.0) -> BallPose {
   surface = Point(from.at.x, 0.0)
   if progress < 0.15 {
     return BallPose { ..from, at: from.at.toward(surface, progress / 0.15) }
@@ -128,7 +174,7 @@ fn flying(from: BallPose, to: BallPose, progress: F64) -> BallPose {
 
   flight = phase(progress, 0.15, 1.0)
   var pose = BallPose { ..from, at: surface, spin: -tau }.toward(to, flight * flight)
-  pose.at.y -= (900.0 + 0.6 * from.at.y) * flight * (1.0 - flight)
+  pose.at.y -= (force + 0.6 * from.at.y) * flight * (1.0 - flight)
   pose
 }
 

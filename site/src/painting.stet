@@ -42,6 +42,7 @@ fn mood_of(player: Player) -> Mood {
   beat = playback.beat
   match beat.kind {
     :reach | :push => :calm
+    :rough_push => if player == playback.turn.before.mover { :calm } else { :worried }
     :strain => :worried
     :burst => if beat.to.score(player) < beat.from.score(player) { :glum } else { :delighted }
   }

@@ -87,7 +87,7 @@ task answer {
   restart on @current, @is_following
 
   // The answer is left to the tab that the push was made in, unless that seems to have been closed.
-  // The longest chain takes it 13 seconds to show.
+  // The longest chain takes it 14 seconds to show.
   await sleep(if @is_following { 20s } else { 400ms })
   if await move_of(@current.opponent) is some(move) { play(move) }
 }

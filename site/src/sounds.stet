@@ -20,7 +20,7 @@ pub fn play(beat: Beat) {
   context = speaker() else return
   match beat.kind {
     :reach => return
-    :push => {
+    :push | :rough_push => {
       // A deeper column makes a deeper plop.
       pitch = 300.0 - 36.0 * F64(beat.to.columns[beat.column].size)
       glide(context, pitch, 2.6 * pitch, delay: 0.32, length: 0.18)

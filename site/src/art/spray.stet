@@ -3,7 +3,7 @@ import browser
 import math { tau }
 import ../beats { Beat }
 import ../layout { Point, column_x, row_y }
-import ../motion { phase }
+import ../motion { phase, share_of_push }
 import ./brush { Pen, disc, scatter, stroke }
 
 pub fn draw(pen: Pen, beat: Beat, progress: F64) {
@@ -11,6 +11,7 @@ pub fn draw(pen: Pen, beat: Beat, progress: F64) {
   depth = row_y(beat.from.columns[beat.column].size)
   match beat.kind {
     :push => splash(pen, x, depth, phase(progress, 0.45, 1.0), 0)
+    :rough_push => splash(pen, x, depth, phase(progress / share_of_push, 0.45, 1.0), 0)
     :reach | :strain => return
     :burst =>
       splash(pen, x, depth, phase(progress, 0.08, 0.9), min(2 + beat.from.lift(beat.column), 11))
