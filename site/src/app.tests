@@ -76,6 +76,19 @@ test "the pool and its panels fit the screen, and don't overlap" {
   expect tab.bounding_boxes(css(".panel")).all(panel => not panel.overlaps(pool))
   last_button = tab.bounding_box("Push it")
   expect last_button.y + last_button.height <= F64(height)
+  expect not tab.overflows_horizontally(css(".picker"))
+  top_bar = tab.bounding_box(css(".top"))
+  for line in tab.bounding_boxes(css(".perks, .account")) {
+    expect line.y + line.height <= top_bar.height
+  }
+}
+
+test "the rules teach squeezes, pries and ties" {
+  tab = open_page()
+  tab.click("Rules")
+  for words in ["deepest ball is squeezed out", "not after round 10", "whoever pushed first"] {
+    expect tab.has_text(css(".rules"), words)
+  }
 }
 
 test "random clicks and reloads never break the page" {

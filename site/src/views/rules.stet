@@ -2,7 +2,7 @@
 import widgets/dialog
 import widgets/shortcuts
 import ../keys
-import ../pieces { grip_of_hand, pool_depth }
+import ../pieces { grip_of_hand, last_round_to_pry, pool_depth }
 
 pub view Rules(on.close) {
   <dialog.Dialog class="rules" aria-labelledby="rules-title" on.close={on.close()}>
@@ -10,11 +10,24 @@ pub view Rules(on.close) {
     <p>
       "A ball scores its depth, from 1 at the surface to {pool_depth} on the floor. "
       <b>"Only what’s still under after twelve rounds counts."</b>
+      " Equal scores go to whoever pushed first, since the other had the last push."
     </p>
     <h3>"Push"</h3>
     <p>
       "On your turn, one of your three hands lets go of whatever it holds, and pushes a ball "
       "into another column. The balls that were there all sink by one."
+    </p>
+    <h3>"Squeeze"</h3>
+    <p>
+      "Push into a full column, and its deepest ball is squeezed out. It slides under the shorter "
+      "stack beside it that has room, or the left one on a tie, and flies if there’s none. No hands "
+      "are thrown off. It comes before any escape, so a stack that you just let go of still counts."
+    </p>
+    <h3>"Pry"</h3>
+    <p>
+      "Twice a game, but not after round {last_round_to_pry}, you may switch Pry on and push into a "
+      "column that your rival holds. One of their hands there comes free, the earliest in the "
+      "alphabet. A push may both pry and squeeze, and escapes are judged only after both."
     </p>
     <h3>"Hold"</h3>
     <p>
