@@ -25,8 +25,12 @@ pub fn beats_of(turn: Turn) -> List<Beat> {
   claim result[0].from == turn.before.pool and result[result.size - 1].to == turn.after.pool
   claim every index in 1..result.size { result[index].from == result[index - 1].to }
 
-  kind: BeatKind =
-    if turn.move.pries or turn.before.pool.is_full(turn.move.column) { :rough_push } else { :push }
+  kind: BeatKind = if turn.move.pries or turn.before.pool.is_full(turn.move.column) {
+    :rough_push
+  } else {
+    :push
+  }
+
   var beats: List<Beat> = [
     Beat { kind, column: turn.move.column, from: turn.before.pool, to: turn.pool_after(0) },
   ]

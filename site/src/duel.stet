@@ -92,6 +92,44 @@ proof fn same_moves_give_same_turns(one: Duel, other: Duel, count: Int) {
   if count > 0 { same_moves_give_same_turns(one, other, count - 1) }
 }
 
+spec fn pries_by(player: Player, turns: [Turn]) -> Int {
+  turns.count(turn => turn.before.mover == player and turn.move.pries)
+}
+
+// These go by the turns that were really made, so they hold after any Undo or reload.
+pub proof fn prying_is_limited(duel: Duel, player: Player) {
+  claim pries_by(player, duel.turns) <= 2
+  claim duel.position.pool.pries_left(player) == 2 - pries_by(player, duel.turns)
+  claim every index, turn in duel.turns { index < 20 or not turn.move.pries }
+
+  keeps_count(duel, player, duel.turns.size)
+}
+
+pub proof fn first_pusher_wins_a_tie(duel: Duel) {
+  claim duel.position.tie_winner == duel.first
+  claim if duel.turns.first() is some(opening) { opening.before.mover == duel.first }
+
+  keeps_count(duel, duel.first, duel.turns.size)
+}
+
+proof fn keeps_count(duel: Duel, player: Player, count: Int) {
+  require 0 <= count <= duel.turns.size
+
+  spec reached = position_after(count, duel.first, duel.turns)
+  claim reached.pool.pries_left(player) == 2 - pries_by(player, duel.turns[..count])
+  claim reached.pool.supply.size == 24 - count and reached.tie_winner == duel.first
+  claim every index in 20..count { not duel.turns[index].move.pries }
+
+  if count > 0 {
+    keeps_count(duel, player, count - 1)
+    turn = duel.turns[count - 1]
+    prove identical(turn.before, position_after(count - 1, duel.first, duel.turns))
+    prove pries_by(player, duel.turns[..count])
+      == pries_by(player, duel.turns[..count - 1])
+        + Int(turn.before.mover == player and turn.move.pries)
+  }
+}
+
 spec fn is_by_page(turn: Turn, rival: Opponent) -> Bool {
   turn.before.mover == :plum and rival != :friend
 }

@@ -26,6 +26,14 @@ pub type Turn {
   pub readonly escapes: List<Escape>,
   pub readonly after: Game,
 }
+  claim @after.tie_winner == @before.tie_winner
+  claim @after.pool.supply.size == @before.pool.supply.size - 1
+  claim every player: Player {
+    @after.pool.pries_left(player)
+      == @before.pool.pries_left(player) - Int(@move.pries and player == @before.mover)
+  }
+  // The last four balls are those of rounds 11 and 12.
+  claim if @move.pries { @before.pool.supply.size > 4 }
 
 // The pool once the push is made, with any pry and squeeze, and so many columns have escaped.
 pub fn Turn.pool_after(self, escaped: Size) -> Pool {
@@ -36,6 +44,12 @@ pub fn Turn.pool_after(self, escaped: Size) -> Pool {
 
 // The rival's hand that this turn pries off, if any.
 pub fn Turn.pried_hand(self) -> Hand? {
+  claim every hand: Hand {
+    (result == hand)
+      == (@move.pries
+        and rulebook.is_earliest_on(@before.pool, @before.mover.rival(), hand, @move.column))
+  }
+
   if not @move.pries { return none }
   @before.pool.first_hand_on(@before.mover.rival(), @move.column)
 }
@@ -94,6 +108,7 @@ pub fn Game.play(self, move: Move) -> Turn {
   }
 
   if @refusal(move) is some(reason) { fail reason }
+  proof late_pry_is_refused(self, move)
   var next = @pool
   next.push(@mover, move)
   escapes = next.settle()
@@ -105,6 +120,15 @@ pub fn Game.play(self, move: Move) -> Turn {
   }
 
   Turn { before: self, move, escapes, after }
+}
+
+proof fn late_pry_is_refused(game: Game, move: Move) {
+  claim if move.pries and game.pool.supply.size <= 4 {
+    not rulebook.allows(game.pool, game.mover, move)
+  }
+
+  prove rulebook.balls_left(game.pool, :coral) + rulebook.balls_left(game.pool, :plum)
+    == game.pool.supply.size
 }
 
 pub fn Game.legal_moves(self) -> List<Move> {

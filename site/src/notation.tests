@@ -6,7 +6,12 @@ import ./pool { Move, Pool }
 // "3b5" pushes a ball with a lift of 3, by hand B, into column 5, where the first column is 1.
 // "3b5!" also pries.
 pub fn move(word: Str) -> Move {
-  Move { size: BallSize.all[word[0] - '1'], hand: word[1] - 'a', column: word[2] - '1', pries: word.ends_with("!") }
+  Move {
+    size: BallSize.all[word[0] - '1'],
+    hand: word[1] - 'a',
+    column: word[2] - '1',
+    pries: word.ends_with("!"),
+  }
 }
 
 pub fn moves(words: Str) -> List<Move> { words.words().list().map(move) }

@@ -47,9 +47,8 @@ pub fn choose(position: Game, foresight: Int, seed: Int = 0) -> Move? {
   var best: Move? = none
   var best_value = -unbounded
 
-  // A move has to beat all those before it, so the pries come last.
-  turns = greediest_first(position, moves.filter(move => not move.pries))
-    + greediest_first(position, moves.filter(move => move.pries))
+  // A move has to beat all those before it, so a pry that only ties is passed over.
+  turns = pries_last(position, moves)
   for index, turn in turns {
     invariant -unbounded <= best_value <= widest_lead
     invariant every tried in turns[..index] {
@@ -58,6 +57,12 @@ pub fn choose(position: Game, foresight: Int, seed: Int = 0) -> Move? {
 
     invariant if best is some(move) and position.play(move) returns chosen {
       secures(chosen, foresight, best_value)
+    }
+
+    invariant if best is some(move) and move.pries {
+      every at, other in turns {
+        other.move.pries or (at < index and not secures(other, foresight, best_value))
+      }
     }
 
     value = -outlook(turn.after, foresight - 1, -unbounded, -best_value)
@@ -76,6 +81,8 @@ pub fn choose(position: Game, foresight: Int, seed: Int = 0) -> Move? {
   prove if foresight >= 1 and not position.is_over() {
     not can_force(position, foresight, best_value + 1)
   }
+
+  prove if best is some(move) and move.pries { takes_a_pry(position, foresight, best_value) }
 
   best
 }
@@ -200,6 +207,26 @@ fn greediest_first(position: Game, moves: [Move]) -> List<Turn> {
 
   ranked.sort_by(entry => entry.0)
   ranked.map(entry => entry.1)
+}
+
+fn pries_last(position: Game, moves: [Move]) -> List<Turn> {
+  claim result.size == moves.size
+  claim every turn in result { moves.has(turn.move) }
+  claim every turn in result {
+    position.play(turn.move) returns again and identical(again, turn)
+  }
+
+  claim every move in moves {
+    any turn in result { turn.move == move }
+  }
+
+  claim every later in 0..result.size {
+    every earlier in 0..later { result[later].move.pries or not result[earlier].move.pries }
+  }
+
+  var turns = greediest_first(position, moves)
+  turns.sort_by(turn => Int(turn.move.pries))
+  turns
 }
 
 // Two hands in the same place would make the same moves, so only the first of them is tried.

@@ -137,6 +137,9 @@ pub fn Pool.push(edit self, player: Player, move: Move) {
   proved require @refusal(player, move) is none
 
   claim rulebook.is_push(old self, player, move, self)
+  claim every owner: Player {
+    rulebook.balls_left(self, owner) == old rulebook.balls_left(self, owner) - Int(owner == player)
+  }
 
   if move.pries { @pry(player, move.column) }
   if @is_full(move.column) { @squeeze(move.column) }

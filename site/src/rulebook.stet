@@ -92,9 +92,8 @@ pub spec fn forbids(reason: Refusal, pool: Pool, player: Player, move: Move) -> 
     :no_such_ball => every ball in pool.supply { ball.owner != player or ball.size != move.size }
     :no_pry_left => move.pries and pool.pries_left(player) <= 0
     :too_late_to_pry => move.pries and is_past_round_ten(pool, player)
-    :no_hand_to_pry => move.pries and every owner: Player {
-      owner == player or hands_on(pool, owner, move.column) == 0
-    }
+    :no_hand_to_pry => move.pries
+      and every owner: Player { owner == player or hands_on(pool, owner, move.column) == 0 }
   }
 }
 
@@ -123,7 +122,9 @@ pub spec fn is_push(before: Pool, player: Player, move: Move, after: Pool) -> Bo
     after.pries_left(owner) == before.pries_left(owner) - Int(move.pries and owner == player)
   }
 
-  sinks_balls(before, player, move, after) and moves_hands(before, player, move, after) and is_paid_for
+  sinks_balls(before, player, move, after)
+    and moves_hands(before, player, move, after)
+    and is_paid_for
 }
 
 // The chosen ball goes in on top, and those under it sink by one. A fifth is squeezed out.
@@ -145,7 +146,7 @@ spec fn sinks_balls(before: Pool, player: Player, move: Move, after: Pool) -> Bo
     and after.supply.size == before.supply.size - 1
 }
 
-spec fn is_earliest_on(pool: Pool, owner: Player, hand: Hand, column: Column) -> Bool {
+pub spec fn is_earliest_on(pool: Pool, owner: Player, hand: Hand, column: Column) -> Bool {
   pool.held_by(owner, hand) == column
     and (hand < 1 or pool.held_by(owner, 0) != column)
     and (hand < 2 or pool.held_by(owner, 1) != column)
@@ -157,12 +158,29 @@ spec fn moves_hands(before: Pool, player: Player, move: Move, after: Pool) -> Bo
     every hand: Hand {
       if owner == player and hand == move.hand {
         after.held_by(owner, hand) == move.column
-      } else if move.pries and owner != player and is_earliest_on(before, owner, hand, move.column) {
+      } else if move.pries
+          and owner != player
+          and is_earliest_on(before, owner, hand, move.column) {
         after.held_by(owner, hand) is none
       } else {
         after.held_by(owner, hand) == before.held_by(owner, hand)
       }
     }
+  }
+}
+
+// A pry costs the rival exactly one hand, from the column pushed into. A squeeze costs them none.
+pub proof fn only_a_pry_takes_a_hand(
+  before: Pool,
+  player: Player,
+  move: Move,
+  after: Pool,
+  rival: Player,
+) {
+  require rival != player and allows(before, player, move) and is_push(before, player, move, after)
+  claim every column: Column {
+    hands_on(after, rival, column)
+      == hands_on(before, rival, column) - Int(move.pries and column == move.column)
   }
 }
 
