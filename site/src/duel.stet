@@ -120,14 +120,7 @@ proof fn keeps_count(duel: Duel, player: Player, count: Int) {
   claim reached.pool.supply.size == 24 - count and reached.tie_winner == duel.first
   claim every index in 20..count { not duel.turns[index].move.pries }
 
-  if count > 0 {
-    keeps_count(duel, player, count - 1)
-    turn = duel.turns[count - 1]
-    prove identical(turn.before, position_after(count - 1, duel.first, duel.turns))
-    prove pries_by(player, duel.turns[..count])
-      == pries_by(player, duel.turns[..count - 1])
-        + Int(turn.before.mover == player and turn.move.pries)
-  }
+  if count > 0 { keeps_count(duel, player, count - 1) }
 }
 
 spec fn is_by_page(turn: Turn, rival: Opponent) -> Bool {

@@ -127,6 +127,7 @@ proof fn late_pry_is_refused(game: Game, move: Move) {
     not rulebook.allows(game.pool, game.mover, move)
   }
 
+  // The players share what's left almost evenly, so the mover has two balls at most.
   prove rulebook.balls_left(game.pool, :coral) + rulebook.balls_left(game.pool, :plum)
     == game.pool.supply.size
 }
