@@ -14,10 +14,20 @@ Pick a ball and a hand, and point at a column. The page shows the whole chain of
 push would set off, and the scores that it would leave. Click to push. On a touch screen, tap once
 to look and again to push. On a keyboard, use the arrows and Enter, and see Rules for the other keys.
 Any press on a column whose forecast isn't showing only brings that up. Two friends each keep their
-own pick of ball and hand.
+own pick of ball and hand, and their own Pry switch.
 
-Hint lines up the move that the strongest opponent would make. Undo goes back to before your last
-push, even once the game is over.
+To pry, turn on the Pry switch, or press P, before you push. It goes off after your push, Undo or a
+new game, and can't be turned on when you've no pry left or your tenth push is made. The forecast
+marks the pried hand and a squeezed ball's way in pink. The scoreboard shows each player's pries, and
+who would win a tie.
+
+Hint lines up the move that the strongest opponent would make, and sets the switch on or off. The
+opponents and Hint spend a pry only when, as far as they look, it makes sure of a better lead than
+every move without one. Undo goes back to before your last push, even once the game is over, and gives
+back the pries that it undoes.
+
+A game that was saved before squeezes and pries opens where it was, with two pries each, and goes on
+under the rules below.
 
 The game survives a reload. Every tab shows the same game, and you can play it in any of them. The
 page answers in the tab where you pushed, or after 20 seconds in another, if that one has gone. If a
@@ -66,7 +76,10 @@ hold the code to it. Lift and grip are `Int`s.
 - Every ball is always in exactly one place: the supply, a column or the deck. No column is more
   than 5 deep.
 - Lift, grip and scores are added up as the rules say.
-- A push puts the chosen ball on top, sinks that column by one, and moves only the hand that pushed.
+- A push puts the chosen ball on top, and sinks that column by one. A full column's deepest ball
+  slides or flies as the rules say, and every other ball keeps its place.
+- A pry frees exactly one hand, the rival's earliest on that column. Apart from that, a push moves
+  only the hand that pushed, even if it squeezes.
 - A column escapes only when its lift exceeds its grip, and the leftmost goes first. Each of its
   balls slides or flies as the rules say, and every other ball keeps its place.
 - The hands on an escaping column come off, and all the others stay.
@@ -74,14 +87,17 @@ hold the code to it. Lift and grip are `Int`s.
 
 **The game**
 
-- A game starts with an empty pool, free hands, and each player's twelve balls.
+- A game starts with an empty pool, free hands, and each player's twelve balls and two pries.
 - A move is refused just when the rules forbid it, and the reason given is true. One hand is blamed
   only if another could make the push.
 - The hand that's offered when none is picked is a free one, if there is one.
-- A turn is its push and then the escapes that it lists, and nothing else. Each starts from the pool
-  that the one before left. Afterward, every stack has a hand on it, and no hand holds empty water.
+- A turn is its push, with any pry and squeeze, and then the escapes that it lists, and nothing else.
+  Each starts from the pool that the one before left. Afterward, every stack has a hand on it, and no
+  hand holds empty water.
+- Nobody pries more than twice in a game, or after round 10. A player's pries left are always two
+  less those in the duel's turns, so also after Undo or a replay.
 - The players alternate, and there's always a move until twelve rounds are up, and none after. Only
-  then is there a winner, who is the one with the higher score.
+  then is there a winner, who is the one with the higher score, or on a tie the one who pushed first.
 
 **Undo, the chart and the save**
 
@@ -98,13 +114,16 @@ hold the code to it. Lift and grip are `Int`s.
 - It judges a push by the scores at the end of its whole chain. Of the moves that it considers, it
   picks one that makes sure of the best lead, as far ahead as it looks. It considers them all,
   except that of a player's hands that are in the same place it tries only the first.
-- Hint asks nobody but the Lifeguard for a move, and no opponent looks further ahead.
+- Those moves include both sides' squeezes and pries. It picks a pry only if that makes sure of a
+  lead that none of them without a pry does.
+ but the Lifeguard for a move, and no opponent looks further ahead.
 
 ### Where the proofs stop
 
 - They're about calls that return. Nothing proves that the page never panics, or that the search
   ends or is quick.
-- The rulebook reads a hand's place through the code's `Pool.held_by`, which is a plain lookup.
+- The rulebook reads a hand's place and a count of pries through the code's `Pool.held_by` and
+  `Pool.pries_left`, which are plain lookups.
 - Apart from Hint's, no claim is proved of a handler or a view. So it isn't proved that the page
   passes these functions the right values, or draws their answers.
 - A browser has no lock on its storage. If two tabs move within a few milliseconds of each other,
@@ -117,19 +136,25 @@ hold the code to it. Lift and grip are `Int`s.
   one whole game.
 - That the search loses nothing by trying one of two hands in the same place, compared with plain
   minimax over all the moves.
-- When the page saves, and what the browser keeps: reloads, two tabs, a damaged save and full
-  storage.
+- When the page saves, and what the browser keeps: reloads, two tabs, a save from before pries, a
+  damaged save and full storage.
 - That the turn being shown is the duel's latest, and that a forecast starts from its position.
   These are the two `tested claim`s in session.stet.
 - That a press makes only the push that was foretold, that only the arrows repeat, that Undo is on
   offer at every stage, and that each friend keeps their own pick.
-- The rest of the page: forecasts and their words, gauges, scores, the drawing of the chart, which
-  balls the canvas shows in a column, touch, keys, interrupted turns and six sizes of screen.
+- When the Pry switch goes on and off, and the advice for a refused pry. That it's never on for
+  someone who has none left, or is too late, is the `tested claim` in aim.stet.
+- The rest of the page: forecasts with their words and pink arrows, gauges, scores, the words for a
+  tie, the drawing of the chart, which balls the canvas shows in a column, the paths of a pried hand
+  and a squeezed ball, touch, keys, interrupted turns and six sizes of screen.
 
 Generated games are also compared with a separate, plain model, beside cases worked by hand.
 
 That the page submits only allowed moves is checked at run time. `session.play` would panic on any
 other, and leave the duel as it was.
+
+The Lifeguard's speed was measured by hand, in Chromium on a four-core computer. At 320 positions from
+rounds 2 to 10, its slowest search took 0.4 seconds. It hasn't been timed on a phone.
 
 The scenery was checked by eye. The code for the sounds runs in the tests, but nobody has heard it.
 
