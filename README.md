@@ -16,6 +16,15 @@ to look and again to push. On a keyboard, use the arrows and Enter, and see Rule
 Any press on a column whose forecast isn't showing only brings that up. Two friends each keep their
 own pick of ball and hand, and their own Pry switch.
 
+If you haven't picked a hand, the page offers the one that leaves you best off in the column that
+you aim at. Of the hands that may make the push, that's the one that leaves the best lead, which is
+your score less your rival's once the whole chain of escapes is over. So it may let go of a stack
+while another hand is free, if that gains. The offer follows the column, the ball and the Pry switch,
+and doesn't look ahead to the rival's answer. Between hands that leave the same lead, it's the
+earliest free one, or else the one that has held on longest. That order alone decides while no column
+is aimed at, or no hand may make the push, passing over a hand that holds the column. A hand that you
+picked, or that Hint lined up, is never swapped for another.
+
 To pry, turn on the Pry switch, or press P, before you push. It goes off after your push, Undo or a
 new game, and can't be turned on when you've no pry left or your tenth push is made. The forecast
 marks the pried hand and a squeezed ball's way in pink. The scoreboard shows each player's pries, and
