@@ -125,7 +125,7 @@ hold the code to it. Lift and grip are `Int`s.
   except that of a player's hands that are in the same place it tries only the first.
 - Those moves include both sides' squeezes and pries. It picks a pry only if that makes sure of a
   lead that none of them without a pry does.
- but the Lifeguard for a move, and no opponent looks further ahead.
+- Hint asks nobody but the Lifeguard for a move, and no opponent looks further ahead.
 
 ### Where the proofs stop
 
