@@ -1,7 +1,7 @@
 // A game together with the turns that led to it.
 import ./game { Game, Turn }
 import ./opponent { Opponent }
-import ./pieces { Column, Hand, Player, all_hands }
+import ./pieces { BallSize, Column, Hand, Player, all_hands }
 import ./pool { Move }
 import ./rulebook
 
@@ -164,8 +164,19 @@ pub fn Duel.score_history(self, player: Player) -> List<Int> {
   [0] + @turns.map(turn => turn.after.pool.score(player))
 }
 
-// The hand to push with when the mover hasn't picked one. That's a free hand, or else the one that
-// has held on longest, leaving out any that's holding the column itself.
+// The hand to push with when the mover hasn't picked one. That's the one that leaves them the best
+// lead once the escapes are over, and of those that tie, the easiest to spare.
+pub fn Duel.offered_hand(self, size: BallSize, column: Column, pries: Bool) -> Hand {
+  leads = all_hands.filter_map(hand => {
+    turn = @position.play(Move { size, hand, column, pries }) catch _ { return none }
+    (hand, turn.after.lead(@position.mover))
+  })
+
+  leads.min_by(((hand, lead)) => (-lead, @busy_since(hand)))?.0 else @spare_hand(column)
+}
+
+// The hand to offer when there's no push to judge by. That's a free hand, or else the one that has
+// held on longest, leaving out any that's holding the column itself.
 pub fn Duel.spare_hand(self, column: Column?) -> Hand {
   // It's only on the column if all three are.
   claim if column is not none and @position.pool.held_by(@position.mover, result) == column {
@@ -181,10 +192,12 @@ pub fn Duel.spare_hand(self, column: Column?) -> Hand {
 
   holds = @position.pool.holds_of(@position.mover)
   able = all_hands.filter(hand => column is none or holds[hand] != column)
-  able.min_by(hand => if holds[hand] is none { -1 } else { @last_use(hand) }) else 0
+  able.min_by(hand => @busy_since(hand)) else 0
 }
 
-fn Duel.last_use(self, hand: Hand) -> Int {
+// The turn on which the mover's hand took hold, or -1 if it's free, which puts that first.
+fn Duel.busy_since(self, hand: Hand) -> Int {
+  if @position.pool.held_by(@position.mover, hand) is none { return -1 }
   @turns.find_last_where(turn => turn.before.mover == @position.mover and turn.move.hand == hand)
     else panic("a hand takes hold only by pushing")
 }
