@@ -99,7 +99,7 @@ hold the code to it. Lift and grip are `Int`s.
 - A game starts with an empty pool, free hands, and each player's twelve balls and two pries.
 - A move is refused just when the rules forbid it, and the reason given is true. One hand is blamed
   only if another could make the push.
-- The hand that's offered when none is picked is a free one, if there is one.
+- With no push to judge by, the hand that's offered is a free one, if there is one.
 - A turn is its push, with any pry and squeeze, and then the escapes that it lists, and nothing else.
   Each starts from the pool that the one before left. Afterward, every stack has a hand on it, and no
   hand holds empty water.

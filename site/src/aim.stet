@@ -27,7 +27,13 @@ pub live size = if is_in_stock(@picked.size) {
   BallSize.all.first_where(is_in_stock) else @picked.size
 }
 
-live hand = @picked.hand else session.current.spare_hand(@column)
+live offered_hand = if @column is some(column) {
+  session.current.offered_hand(@size, column, @pries)
+} else {
+  session.current.spare_hand(none)
+}
+
+live hand = @picked.hand else @offered_hand
 pub live marked_hand: Hand? = if session.can_move { @hand } else { @picked.hand }
 
 pub live pries = @picked.pries
@@ -48,6 +54,10 @@ pub live forecast: Turn? = if @move is some(move) {
 } else {
   none
 }
+
+// A picked hand is never swapped, and the hand that's marked is the one in the forecast.
+tested claim if @picked.hand is some(hand) { @marked_hand == hand }
+tested claim if @forecast is some(turn) { @marked_hand == turn.move.hand }
 
 pub live objection: Text? = if @move is some(move) {
   session.position.refusal(move).map(reason => story.refusal_text(reason, session.position, move))

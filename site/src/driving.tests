@@ -21,13 +21,17 @@ pub fn open_for_two() -> BrowserTab {
 // A page that finds these moves in its save.
 pub fn open_after(words: Str, rival: Str = "friend", first: Str = "coral") -> BrowserTab {
   tab = open_page()
+  reopen_after(tab, words, rival: rival, first: first)
+  tab
+}
+
+pub fn reopen_after(tab: BrowserTab, words: Str, rival: Str = "friend", first: Str = "coral") {
   tab.store(
     :local,
     "duel",
     "\{\"opponent\":\"{rival}\",\"first\":\"{first}\",\"moves\":{json.encode(moves(words))}}",
   )
   tab.reload()
-  tab
 }
 
 pub fn start_game(tab: BrowserTab, rival: Str, first: Str = "Coral") {

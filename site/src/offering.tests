@@ -1,0 +1,167 @@
+// The hand that the page offers to someone who hasn't picked one.
+import test_tabs { BrowserTab, css, open_blank_tab, wait }
+import ./driving { gauges, open_after, reopen_after, scores, wait_for_calm }
+import ./notation { moves }
+import ./opponent { crossroads }
+import ./saving { saved_moves }
+
+with test_tabs
+
+// Coral's hands A and B hold a deep stack in column 4, and C holds a single ball in column 1.
+const deep_stack = "3a4 1a7 3b4 1b7 1c1 1c7"
+
+// With a small ball in column 3, Coral's best hand is C, and with a large one it's A.
+const fragile = "1a6 1c7 3c4 3a4 3b2 2b5"
+
+fn marked(tab: BrowserTab) -> Text {
+  ["A", "B", "C"]
+    .filter(letter => tab.attribute("Hand {letter}", "aria-pressed") == "true")
+    .join("")
+}
+
+// The marked hand, which the forecast has to name too, and Coral's and Plum's foretold scores.
+fn offer(tab: BrowserTab) -> Text {
+  expect tab.is_enabled("Push it") and tab.has_text(css(".push"), "’s hand {marked(tab)} ")
+  "{marked(tab)} for {tab.texts(css(".swing b")).join(" and ")}"
+}
+
+test "the offer keeps the deep stack, and follows the column" {
+  set_time_limit(120s)
+  tab = open_after(deep_stack, rival: each("friend", "paddler"))
+  tab.hover("Column 2")
+  expect offer(tab) == "C for 4 and 6"
+  expect gauges(tab)[..4] == ["1 / 0", "1 / 5", "0 / 0", "6 / 10"]
+  tab.hover("Column 1")
+  expect offer(tab) == "A for 3 and 6"
+  tab.hover("Column 2")
+  tab.click("Column 2")
+  expect saved_moves(tab) == moves("{deep_stack} 1c2")
+}
+
+test "the canvas lifts the offered hand from its column" {
+  set_time_limit(120s)
+  tab = open_after(deep_stack)
+  expect has_glove_on_first_column(tab)
+  tab.hover("Column 2")
+  expect not has_glove_on_first_column(tab)
+  tab.press("a")
+  expect has_glove_on_first_column(tab)
+}
+
+// It samples the white of the glove, beside its letter.
+fn has_glove_on_first_column(tab: BrowserTab) -> Bool {
+  wait(1s)
+  canvas = tab.bounding_box(css("canvas"))
+  button = tab.bounding_box("Column 1")
+  unit = button.width / 88.0
+  color =
+    tab.color_at(css("canvas"), button.x - canvas.x + 34.0 * unit, canvas.height - 406.0 * unit)
+  (color.r, color.g, color.b) == (255, 253, 247)
+}
+
+test "a picked hand stays, whatever it costs and even where it can't push" {
+  tab = open_after(deep_stack)
+  tab.click("Hand A")
+  tab.hover("Column 2")
+  expect offer(tab) == "A for 2 and 6"
+  tab.press("m")
+  expect offer(tab) == "A for 2 and 6" and tab.has_text(css(".push"), "medium ball")
+  tab.hover("Column 3")
+
+  // One ball from the abandoned stack slides under the new one.
+  expect offer(tab) == "A for 4 and 6"
+  tab.click("Column 4")
+  expect marked(tab) == "A" and saved_moves(tab) == moves(deep_stack)
+  expect tab.is_visible("Hand A is busy holding this column. Pick another hand.")
+}
+
+test "picking the hand that's on offer keeps it" {
+  tab = open_after(fragile)
+  tab.hover("Column 3")
+  for key in ["c", "l"] { tab.press(key) }
+  expect offer(tab) == "C for 1 and 2" and tab.count(css(".commentary li")) == 3
+}
+
+test "the hand that Hint lined up stays, though another would be offered" {
+  set_time_limit(120s)
+  tab = open_after(crossroads)
+  tab.press("h")
+  wait(100ms)
+  tab.hover("Column 3")
+  expect offer(tab).starts_with("B ")
+  tab.press("escape")
+  tab.hover("Column 2")
+  tab.hover("Column 3")
+  expect not offer(tab).starts_with("B ")
+}
+
+test "the offer follows the ball, and Enter pushes with the hand that's showing" {
+  tab = open_after(fragile)
+  for key in ["left", "left"] { tab.press(key) }
+  expect offer(tab) == "C for 5 and 2"
+  tab.press("l")
+  expect offer(tab) == "A for 4 and 3"
+  tab.press("s")
+  expect offer(tab) == "C for 5 and 2"
+  for key in ["l", "enter"] { tab.press(key) }
+  expect saved_moves(tab) == moves("{fragile} 3a3")
+}
+
+test "the offer follows the Pry switch, and the push keeps its hand when the switch goes off" {
+  opening = "3b4 3b4 1c5 3a5 1a2 3a3"
+  tab = open_after(opening)
+  tab.hover("Column 3")
+  expect offer(tab) == "B for 7 and 3"
+  tab.press("p")
+  expect offer(tab) == "C for 7 and 3"
+  tab.click("Column 3")
+  expect saved_moves(tab) == moves("{opening} 1c3!")
+}
+
+test "the offer goes by the lead, and not by the pusher's score" {
+  tab = open_after("2a6 2a6 3b2 3b5 3c5 3a2")
+  tab.hover("Column 6")
+  expect offer(tab) == "B for 5 and 4"
+  tab.press("c")
+  expect offer(tab) == "C for 6 and 7"
+}
+
+test "Plum's first tap brings up the offer, and the second makes that push for good" {
+  set_time_limit(120s)
+  opening = "1c2 3c4 3a2 2b2 2c1 2a5 3b3"
+  tab = open_blank_tab()
+  tab.add_touch_screen()
+  tab.visit("/")
+  tab.set_frame_rate(2)
+  reopen_after(tab, opening)
+  tab.tap("Column 3")
+  expect offer(tab) == "B for 2 and 3" and saved_moves(tab) == moves(opening)
+  expect tab.texts(css(".commentary li b")).map(cause => cause.first_bytes(8))
+    == ["Column 2", "Column 1"]
+  tab.tap("Column 3")
+  wait_for_calm(tab)
+  tab.reload()
+  expect saved_moves(tab) == moves("{opening} 1b3") and scores(tab) == ["2", "3"]
+}
+
+test "with no column aimed at, or equal leads, the hand that has held on longest is marked" {
+  tab = open_after("3b2 2a6 2c3 2c4 3a5 1b1")
+  expect marked(tab) == "B"
+  tab.hover("Column 7")
+  expect offer(tab) == "B for 3 and 3"
+  tab.hover("Column 2")
+  expect offer(tab) == "C for 4 and 3"
+  tab.hover(css("h1"))
+  expect marked(tab) == "B"
+}
+
+test "while no hand may make the push, leads don't count" {
+  tab = open_after(deep_stack)
+  tab.hover("Column 2")
+  tab.press("p")
+  expect marked(tab) == "A"
+  expect tab.texts(css(".objection"))
+    == ["Plum has no hand on this column. Switch Pry off, or pry in column 7."]
+  tab.press("p")
+  expect offer(tab) == "C for 4 and 6"
+}
