@@ -1,6 +1,6 @@
 // The hand that the page offers to someone who hasn't picked one.
 import test_tabs { BrowserTab, css, open_blank_tab, wait }
-import ./driving { gauges, open_after, reopen_after, scores, wait_for_calm }
+import ./driving { gauges, open_after, open_page, reopen_after, scores, wait_for_calm }
 import ./notation { moves }
 import ./opponent { crossroads }
 import ./saving { saved_moves }
@@ -164,4 +164,12 @@ test "while no hand may make the push, leads don't count" {
     == ["Plum has no hand on this column. Switch Pry off, or pry in column 7."]
   tab.press("p")
   expect offer(tab) == "C for 4 and 6"
+}
+
+test "the rules say how the hand is offered" {
+  tab = open_page()
+  tab.click("Rules")
+  for words in ["leaves you the best lead", "has held on longest", "is never swapped"] {
+    expect tab.has_text(css(".rules"), words)
+  }
 }
