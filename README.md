@@ -99,6 +99,9 @@ hold the code to it. Lift and grip are `Int`s.
 - A game starts with an empty pool, free hands, and each player's twelve balls and two pries.
 - A move is refused just when the rules forbid it, and the reason given is true. One hand is blamed
   only if another could make the push.
+- For a given ball, column and Pry switch, the offered hand may make the push if any may, and no hand
+  leaves a better lead. Of those that tie, it's the earliest free one, or else the one that has held on
+  longest. So it lets go of a stack while a hand is free only for a better lead.
 - With no push to judge by, the hand that's offered is a free one, if there is one.
 - A turn is its push, with any pry and squeeze, and then the escapes that it lists, and nothing else.
   Each starts from the pool that the one before left. Afterward, every stack has a hand on it, and no
@@ -151,8 +154,12 @@ hold the code to it. Lift and grip are `Int`s.
   These are the two `tested claim`s in session.stet.
 - That a press makes only the push that was foretold, that only the arrows repeat, that Undo is on
   offer at every stage, and that each friend keeps their own pick.
+- That the page's offer follows the column, the ball and the switch, that the buttons, the canvas, the
+  gauges and the push all use that hand, and which held hand is marked when there's no push to judge
+  by. That a picked or hinted hand is never swapped, and that the marked hand is the forecast's, are
+  `tested claim`s in aim.stet.
 - When the Pry switch goes on and off, and the advice for a refused pry. That it's never on for
-  someone who has none left, or is too late, is the `tested claim` in aim.stet.
+  someone who has none left, or is too late, is another `tested claim` in aim.stet.
 - The rest of the page: forecasts with their words and pink arrows, gauges, scores, the words for a
   tie, the drawing of the chart, which balls the canvas shows in a column, the paths of a pried hand
   and a squeezed ball, touch, keys, interrupted turns and six sizes of screen.

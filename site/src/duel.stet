@@ -167,12 +167,63 @@ pub fn Duel.score_history(self, player: Player) -> List<Int> {
 // The hand to push with when the mover hasn't picked one. That's the one that leaves them the best
 // lead once the escapes are over, and of those that tie, the easiest to spare.
 pub fn Duel.offered_hand(self, size: BallSize, column: Column, pries: Bool) -> Hand {
+  spec pool = @position.pool
+  spec mover = @position.mover
+  spec offer = Move { size, hand: result, column, pries }
+
+  // It may make the push, unless no hand may.
+  claim if rulebook.allows_some_hand(pool, mover, offer) {
+    rulebook.allows(pool, mover, offer)
+  } else {
+    result == @spare_hand(column)
+  }
+
+  // No hand leaves a better lead, and none that leaves the same is easier to spare.
+  claim every hand: Hand {
+    if lead_after(@position, Move { ..offer, hand }) is some(other) {
+      lead_after(@position, offer) is some(lead)
+        and lead >= other
+        and (lead > other or hand == result or is_spared_before(self, result, hand))
+    }
+  }
+
+  // Nobody lets go of a stack by default while they have a hand free, unless they gain by it.
+  claim every hand: Hand {
+    if pool.held_by(mover, hand) is none and pool.held_by(mover, result) is not none {
+      lead_after(@position, offer) is some(lead)
+        and lead_after(@position, Move { ..offer, hand }) is some(other)
+        and lead > other
+    }
+  }
+
   leads = all_hands.filter_map(hand => {
     turn = @position.play(Move { size, hand, column, pries }) catch _ { return none }
     (hand, turn.after.lead(@position.mover))
   })
 
   leads.min_by(((hand, lead)) => (-lead, @busy_since(hand)))?.0 else @spare_hand(column)
+}
+
+// The mover's lead once the push and all of its escapes are over, or none if it's refused.
+spec fn lead_after(position: Game, move: Move) -> Int? {
+  if position.play(move) returns turn {
+    rulebook.lead(turn.after.pool, position.mover)
+  } else {
+    none
+  }
+}
+
+// Free hands go first, in the order of the alphabet, and then the others by their latest pushes.
+spec fn is_spared_before(duel: Duel, one: Hand, other: Hand) -> Bool {
+  (pool, mover) = (duel.position.pool, duel.position.mover)
+  if pool.held_by(mover, other) is none { return pool.held_by(mover, one) is none and one < other }
+  pool.held_by(mover, one) is none or any index, turn in duel.turns {
+    turn.before.mover == mover
+      and turn.move.hand == other
+      and every later in index..duel.turns.size {
+        duel.turns[later].before.mover != mover or duel.turns[later].move.hand != one
+      }
+  }
 }
 
 // The hand to offer when there's no push to judge by. That's a free hand, or else the one that has
