@@ -77,14 +77,15 @@ SPEC.md gives the idea. The numbers and the details are this page's own.
 
 ## What's proved
 
-rulebook.stet states the rules above a second time, with its own numbers and sums, and the claims
-hold the code to it. Lift and grip are `Int`s.
+These are proved of the code that works out the game. That the page gives that code your choices, and
+shows its answers, is only tested. For the proofs, rulebook.stet states the rules above a second time,
+with its own numbers and sums.
 
 **The pool**
 
-- Every ball is always in exactly one place: the supply, a column or the deck. No column is more
-  than 5 deep.
-- Lift, grip and scores are added up as the rules say.
+- Every ball is always in exactly one place: waiting to be played, in a column, or flown out of the
+  game. No column is more than 5 deep.
+- Lift, grip and scores are whole numbers, added up as the rules say.
 - A push puts the chosen ball on top, and sinks that column by one. A full column's deepest ball
   slides or flies as the rules say, and every other ball keeps its place.
 - A pry frees exactly one hand, the rival's earliest on that column. Apart from that, a push moves
@@ -97,47 +98,48 @@ hold the code to it. Lift and grip are `Int`s.
 **The game**
 
 - A game starts with an empty pool, free hands, and each player's twelve balls and two pries.
-- A move is refused just when the rules forbid it, and the reason given is true. One hand is blamed
-  only if another could make the push.
+- A move is refused just when the rules forbid it, and for a true reason. You're told that your hand
+  is busy only if another could make the push. The wording of a refusal is only tested.
 - For a given ball, column and Pry switch, the offered hand may make the push if any may, and no hand
   leaves a better lead. Of those that tie, it's the earliest free one, or else the one that has held on
   longest. So it lets go of a stack while a hand is free only for a better lead.
-- With no push to judge by, the hand that's offered is a free one, if there is one.
-- A turn is its push, with any pry and squeeze, and then the escapes that it lists, and nothing else.
-  Each starts from the pool that the one before left. Afterward, every stack has a hand on it, and no
-  hand holds empty water.
-- Nobody pries more than twice in a game, or after round 10. A player's pries left are always two
-  less those in the duel's turns, so also after Undo or a replay.
+- While no column is aimed at, or no hand may make the push, a free hand is offered if there is one.
+- A turn is its push, with any pry and squeeze, then its escapes one after another, and nothing else.
+  Afterward, every stack has a hand on it, and no hand holds empty water.
+- Nobody pries more than twice in a game, or after round 10. Each player has two pries less those that
+  they've made, even after Undo or a reload.
 - The players alternate, and there's always a move until twelve rounds are up, and none after. Only
   then is there a winner, who is the one with the higher score, or on a tie the one who pushed first.
 
 **Undo, the chart and the save**
 
-- A duel's position is what its turns' moves lead to from the start.
+- The pool is always what the moves so far lead to from the start.
 - Undo drops a person's last push and what came after it, and nothing earlier.
 - The chart's numbers are the scores at the start and after each turn.
-- Writing a duel's save as JSON, reading it back and replaying it gives the same duel. Any other list
-  of moves is followed up to the first that's forbidden.
-- The step that saves replaces the stored game just when that's the one that the tab last read.
+- A save that's read back unchanged gives the same game. One with a forbidden move is followed up to
+  that move.
+- A tab saves over the stored game if it's the one that the tab last saw, and otherwise leaves it
+  alone. Reading and writing the browser's storage is only tested.
 
 **The opponent**
 
-- The search gives an allowed move unless the game is over.
+- Its search for a move gives an allowed one, unless the game is over.
 - It judges a push by the scores at the end of its whole chain. Of the moves that it considers, it
-  picks one that makes sure of the best lead, as far ahead as it looks. It considers them all,
-  except that of a player's hands that are in the same place it tries only the first.
+  picks one that makes sure of the best lead, as far ahead as it looks. It considers every move,
+  but where a player has several hands free, or several on one column, it tries only the first.
 - Those moves include both sides' squeezes and pries. It picks a pry only if that makes sure of a
   lead that none of them without a pry does.
-- Hint asks nobody but the Lifeguard for a move, and no opponent looks further ahead.
+- Hint asks nobody but the Lifeguard for a move, and no opponent is set to look further ahead. That
+  each looks as far as it's set to, and that Hint lines up the answer, is only tested.
 
 ### Where the proofs stop
 
-- They're about calls that return. Nothing proves that the page never panics, or that the search
-  ends or is quick.
+- They're about code that finishes. Nothing proves that the page never stops with an error, or that
+  the opponent's search ends or is quick.
 - The rulebook reads a hand's place and a count of pries through the code's `Pool.held_by` and
   `Pool.pries_left`, which are plain lookups.
-- Apart from Hint's, no claim is proved of a handler or a view. So it isn't proved that the page
-  passes these functions the right values, or draws their answers.
+- Apart from whom Hint asks, nothing is proved of the controls or the picture. So it isn't proved that
+  a picked hand is never swapped, or that the push made is the one that was foretold.
 - A browser has no lock on its storage. If two tabs move within a few milliseconds of each other,
   one of the two moves may be lost.
 
@@ -156,8 +158,10 @@ hold the code to it. Lift and grip are `Int`s.
   offer at every stage, and that each friend keeps their own pick.
 - That the page's offer follows the column, the ball and the switch, that the buttons, the canvas, the
   gauges and the push all use that hand, and which held hand is marked when there's no push to judge
-  by. That a picked or hinted hand is never swapped, and that the marked hand is the forecast's, are
-  `tested claim`s in aim.stet.
+  by.
+- That the offer never replaces a picked or hinted hand, and that the marked hand is the forecast's.
+  These are `tested claim`s in aim.stet. They don't check that the pick itself is kept: a move in
+  another tab clears it, and a Hint that arrives after it replaces it (see REVIEWS.md).
 - When the Pry switch goes on and off, and the advice for a refused pry. That it's never on for
   someone who has none left, or is too late, is another `tested claim` in aim.stet.
 - The rest of the page: forecasts with their words and pink arrows, gauges, scores, the words for a
