@@ -57,3 +57,72 @@ These are gaps that README.md names, and each behaves as it says.
   agreed afterward, in all six tries.
 - At 1280×720, the words for the seventh escape of a chain are cut off, and a mouse that goes to
   scroll them loses the forecast. The canvas shows all seven.
+
+## 2027-01-08, a second review, at 315c7c6
+
+Four small bugs, where the first review didn't look. None loses a game or gives a wrong score. The
+code hasn't changed since that review, so I didn't try its two bugs again.
+
+### What I tried
+
+All of it was on the built page, in Chromium. Phones, touch and high contrast were emulated.
+
+- The canvas, against a model written from README.md's rules: the balls and hands in about 400
+  positions, and the balls, landing places and numbered escapes in about 800 forecasts. Also the chart
+  and the winner of 66 games. They always agreed.
+- Going offline, a script that fails or stalls, storage that's blocked or cleared, going Back to the
+  page after a move in another tab, 30 canceled Hints in a row, and three minutes left open.
+- Two fingers, a long press, a swipe from the pool, the other mouse buttons, Tab, Alt, Ctrl and Meta,
+  Enter held on Undo, and double clicks on the dialogs' buttons.
+- Dark mode, high contrast, reduced motion, and the result on screens from 320 to 844 wide.
+- That sounds start, and that none does while muted. I didn't hear them, or try a real phone, a screen
+  reader or another browser.
+
+### Bugs
+
+**1. If the connection stalls after the page has loaded, Plum never answers.**
+
+- Input: open a new game against the Paddler. From then on, have the server take requests and not
+  answer them, as on a weak signal. Click column 4.
+- Right answer: Plum answers within a few seconds, as it does when the request (for
+  assets/worker-jobs-….js) is dropped or gets a 404. The Pry ticket gives even the Lifeguard about two.
+- Seen: "Plum is thinking…" was still showing after 400 seconds, with no notice, though the server
+  answered new requests after the first five. Against the Lifeguard, Undo and another push stuck the
+  same way. A reload got the answer, and kept the game.
+
+**2. In high contrast, the Pry switch looks the same on and off.**
+
+- Input: turn on forced colors, as Windows' contrast themes do, light or dark. After 3b4 3b4 1c5 3a5
+  1a2 3a3, press P.
+- Right answer: the switch shows that it's on, as the picked ball and hand do. It decides whether the
+  next push spends one of two pries.
+- Seen: Pry is on, but the panel is the same, pixel for pixel. It reads "Pry 2 left", with no switch
+  drawn. Only aiming at a column gives it away.
+
+**3. On a small phone on its side, the gauges' figures run into each other.**
+
+- Input: at 667×375, 640×360 or 568×320, play 2a3 2a3 3b3 3b4 3c4 2c3 2a4 2a4.
+- Right answer: columns 3, 4 and 5 read "9 / 10", "10 / 20" and "0 / 0", each under its own column.
+  They do at 320×568 and 844×390, and the Pry ticket says that it must all fit a phone.
+- Seen: they run together, and column 4's grip is printed over column 5's lift. At 667×375, "10 / 20"
+  is 35 pixels wide, and a column is 27. The font was DejaVu Sans, and a phone's may be narrower.
+
+**4. Enter can do nothing, though the column's forecast is showing.**
+
+- Input: after 3a4 1a7 3b4 1b7 1c1 1c7, on a touch screen with a keyboard, swipe up from column 4.
+  Press H, which lines up 1c4, and then Enter.
+- Right answer: 1c4 is pushed. The Rules panel says "press Enter to push", and README.md excepts only
+  a column whose forecast isn't showing.
+- Seen: nothing happens. It's the same with a mouse that's pressed on column 4 during a push, and let
+  go outside the pool. When your turn comes, aim there with an arrow, and it takes two Enters to push.
+
+### For the owner to decide
+
+- **Should the advice for a refused pry name every column where one is allowed?** After 1a1 1a7 1b2
+  1a6 1c3 1a1, with no hand picked, turn Pry on and aim at column 4. It says only "Switch Pry off",
+  though a click on column 1 pries, as 1b1!. It left out a column in 63 of 323 refusals, and never named
+  a wrong one.
+- **Should a finger be able to unpick a hand?** Once one is tapped, a second tap leaves it picked, and
+  the offer is gone for that push. Escape brings it back, but a phone has no such key.
+- **Should the letters on crowded hands stay readable?** After 1a4 1a4 1b4 1b4 1c4 2c4, five of the six
+  are covered. The buttons say where your own hands are, but nothing says so of the rival's.
