@@ -1,48 +1,40 @@
 #!/usr/bin/env node
-// Once the page has loaded, Plum and Hint answer within five seconds, whatever the network does.
+// Once the page has loaded, Plum and Hint answer in time and at full strength, whatever the network does.
 import assert from "node:assert/strict"
-import { setTimeout as sleep } from "node:timers/promises"
-import { check } from "./chromium.mjs"
+import { expectHint, pushAndBeAnswered } from "./answers.mjs"
+import { check, healthy } from "./chromium.mjs"
 
-const usual = "3a4 1a7 3b4 1b7 1c1 1c7"
+// After these and 1b6 comes the crossroads of opponent.tests, where only the Lifeguard picks column 7.
+const approach = "1c2 3b5 3c7 3b4 1a7 1c4 1b7 3c1 1c6 2b5"
 
-const heading = tab => tab.text(".commentary h2")
-
-async function pushAndBeAnswered(tab, column) {
-  const made = (await tab.savedMoves()).length
-  await tab.click(`#column-${column}`)
-  await tab.expectWithin(20, "Plum to think", async () =>
-    await heading(tab) == "Plum is thinking…" || (await tab.savedMoves()).length == made + 2)
-  await tab.expectWithin(5, "Plum's push", async () => (await tab.savedMoves()).length == made + 2)
-  await tab.expectWithin(20, "Coral's turn", async () => await tab.run(() => !document.querySelector(".stage[aria-busy=true]")))
+const networks = {
+  healthy,
+  stalled: () => {},
+  "cut off": response => response.destroy(),
+  failing: response => response.writeHead(503).end(),
+  slow: (response, file) => setTimeout(() => response.end(file), 6000).unref(),
+  "stalled halfway": (response, file) => response.write(file.subarray(0, file.length / 2)),
+  "answering with nothing": response => response.end(),
+  "answering with a login page": response => response.end("<h1>Welcome to the hotel</h1>"),
 }
 
-async function expectHint(tab) {
-  await tab.press("h")
-  await tab.expectWithin(5, "a hint", async () => await heading(tab) == "Looking ahead")
-  assert.equal(await tab.text(".push"), "Coral’s hand C leaves column 1 and pushes a small ball into column 4.")
-}
-
-await check([
-  ...["paddler", "lifeguard"].map(rival => [`the ${rival} answers once on a stalled connection`, async tab => {
-    await tab.open("", rival)
-    const held = []
-    tab.network = (response, file) => held.push(() => response.end(file))
-    await pushAndBeAnswered(tab, 4)
-    await pushAndBeAnswered(tab, 2)
-    await tab.press("u")
+await check(Object.entries(networks).flatMap(([name, network]) => [
+  [`Plum answers at full strength on a network that's ${name}`, async tab => {
+    await tab.open(approach, "lifeguard")
+    tab.network = network
+    await tab.press("b")
     await pushAndBeAnswered(tab, 6)
-
-    const made = await tab.savedMoves()
-    for (const answer of held) answer()
-    await sleep(2000)
-    assert(held.length > 0 && made.length == 4)
-    assert.deepEqual(await tab.savedMoves(), made)
-  }]),
-
-  ["Hint answers on a stalled connection", async tab => {
-    await tab.open(usual)
-    tab.network = () => {}
-    await expectHint(tab)
+    assert.equal((await tab.savedMoves())[11].column + 1, 7)
   }],
-])
+
+  // Dropping a search ends its worker, so the next has to be fetched though one had been.
+  [`Hint answers at full strength, before and after one is dropped, on a network that's ${name}`, async tab => {
+    await tab.open(`${approach} 1b6`)
+    await expectHint(tab, /into column 7/)
+    tab.network = network
+    for (const keys of [["Escape"], ["Escape", "h", "Escape"]]) {
+      for (const key of keys) await tab.press(key)
+      await expectHint(tab, /into column 7/)
+    }
+  }],
+]))
