@@ -7,7 +7,7 @@ friend on the same screen.
 It's written in Stet, whose pages are experimental. It has been tried only in Chromium.
 
     stet run --watch    # serves the page, and prints its address
-    stet test           # needs Node 22.15 or later, and Chromium
+    stet test --scripts # needs Node 22.15 or later, and Chromium
     stet prove
 
 Pick a ball and a hand, and point at a column. The page shows the whole chain of escapes that the
@@ -41,6 +41,10 @@ under the rules below.
 The game survives a reload. Every tab shows the same game, and you can play it in any of them. The
 page answers in the tab where you pushed, or after 20 seconds in another, if that one has gone. If a
 move can't be saved, the page says so, and the game goes on in that tab alone.
+
+Once the page has loaded, a game can be finished without the network. Plum and Hint think in a worker,
+whose script has to be fetched. If that fails or takes over a second, the page does the same search
+itself, and the picture stands still meanwhile.
 
 ## Limits
 
@@ -150,6 +154,8 @@ with its own numbers and sums.
   one whole game.
 - That the search loses nothing by trying one of two hands in the same place, compared with plain
   minimax over all the moves.
+- That Plum and Hint answer within five seconds, at full strength, on a network that's stalled, slow,
+  cut off or giving wrong answers. The scripts in test/ try those on the built page.
 - When the page saves, and what the browser keeps: reloads, two tabs, a save from before pries, a
   damaged save and full storage.
 - That the turn being shown is the duel's latest, and that a forecast starts from its position.

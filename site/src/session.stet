@@ -92,12 +92,25 @@ task answer {
   if await move_of(@current.opponent) is some(move) { play(move) }
 }
 
-// The search runs in a worker, so that the picture keeps moving.
+// The search runs in a worker, so that the picture keeps moving. Without one, it runs here.
 pub fn move_of(thinker: Opponent) -> Move? {
   foresight = try thinker.foresight
   (searched, seed) = (@position, Random.below(1_000_000))
+  if not await is_worker_ready() { return opponent.choose(searched, foresight, seed: seed) }
   await worker.run(() => opponent.choose(searched, foresight, seed: seed))
     else opponent.choose(searched, foresight, seed: seed)
+}
+
+// A new worker has to fetch its script, which may never come. Only that wait is limited, so that a
+// slow device doesn't throw away a search that's under way.
+fn is_worker_ready() -> Bool {
+  await race(
+    () => await worker.run(() => true) else false,
+    () => {
+      await sleep(1s)
+      false
+    },
+  )
 }
 
 pub fn Playback.progress(self) -> F64 {
