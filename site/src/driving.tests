@@ -1,6 +1,6 @@
 // Steps and questions that the page tests share.
 import json
-import test_tabs { BrowserTab, css, open_tab, role, wait }
+import test_tabs { BrowserTab, css, open_blank_tab, open_tab, role, wait }
 import ./notation { moves }
 import ./pieces { Player, letter_of }
 
@@ -25,7 +25,17 @@ pub fn open_after(words: Str, rival: Str = "friend", first: Str = "coral") -> Br
   tab
 }
 
-pub fn reopen_after(tab: BrowserTab, words: Str, rival: Str = "friend", first: Str = "coral") {
+// The same on a touch screen.
+pub fn open_on_phone(words: Str) -> BrowserTab {
+  tab = open_blank_tab()
+  tab.add_touch_screen()
+  tab.visit("/")
+  tab.set_frame_rate(2)
+  reopen_after(tab, words)
+  tab
+}
+
+fn reopen_after(tab: BrowserTab, words: Str, rival: Str = "friend", first: Str = "coral") {
   tab.store(
     :local,
     "duel",

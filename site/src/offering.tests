@@ -1,6 +1,6 @@
 // The hand that the page offers to someone who hasn't picked one.
-import test_tabs { BrowserTab, css, open_blank_tab, wait }
-import ./driving { gauges, open_after, open_page, reopen_after, scores, wait_for_calm }
+import test_tabs { BrowserTab, css, wait }
+import ./driving { gauges, open_after, open_on_phone, open_page, scores, wait_for_calm }
 import ./notation { moves }
 import ./opponent { crossroads }
 import ./saving { saved_moves }
@@ -129,11 +129,7 @@ test "the offer goes by the lead, and not by the pusher's score" {
 test "Plum's first tap brings up the offer, and the second makes that push for good" {
   set_time_limit(120s)
   opening = "1c2 3c4 3a2 2b2 2c1 2a5 3b3"
-  tab = open_blank_tab()
-  tab.add_touch_screen()
-  tab.visit("/")
-  tab.set_frame_rate(2)
-  reopen_after(tab, opening)
+  tab = open_on_phone(opening)
   tab.tap("Column 3")
   expect offer(tab) == "B for 2 and 3" and saved_moves(tab) == moves(opening)
   expect tab.texts(css(".commentary li b")).map(cause => cause.first_bytes(8))
