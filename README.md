@@ -14,7 +14,8 @@ Pick a ball and a hand, and point at a column. The page shows the whole chain of
 push would set off, and the scores that it would leave. Click to push. On a touch screen, tap once
 to look and again to push. On a keyboard, use the arrows and Enter, and see Rules for the other keys.
 Any press on a column whose forecast isn't showing only brings that up. Two friends each keep their
-own pick of ball and hand, and their own Pry switch.
+own pick of ball and hand, and their own Pry switch. On a short phone, a caption above or beside the
+pool repeats the foretold scores and the words that say to tap again, or why the push is refused.
 
 If you haven't picked a hand, the page offers the one that leaves you best off in the column that
 you aim at. Of the hands that may make the push, that's the one that leaves the best lead, which is
@@ -168,6 +169,9 @@ with its own numbers and sums.
 - That the offer never replaces a picked or hinted hand, and that the marked hand is the forecast's.
   These are `tested claim`s in aim.stet. They don't check that the pick itself is kept: a move in
   another tab clears it, and a Hint that arrives after it replaces it (see REVIEWS.md).
+- That on eight sizes of phone the answer to a tap is in view with the whole pool, and moves no
+  button. On the seven whose panels are below the pool, it covers no ball or gauge. Phones were only
+  emulated.
 - When the Pry switch goes on and off, and the advice for a refused pry. That it's never on for
   someone who has none left, or is too late, is another `tested claim` in aim.stet.
 - The rest of the page: forecasts with their words and pink arrows, gauges, scores, the words for a

@@ -2,6 +2,7 @@
 import ./keys
 import ./session
 import ./stage { Stage }
+import ./views/caption { Caption }
 import ./views/columns { Columns }
 import ./views/commentary { Commentary }
 import ./views/picker { Picker }
@@ -19,6 +20,7 @@ view Page() {
     <div class="poolside">
       <Stage>
         <Columns/>
+        <Caption/>
         if session.position.winner() is some(winner) { <Banner winner={winner}/> }
       </Stage>
       if session.position.is_over() { <Summary/> } else { <Picker/> }
