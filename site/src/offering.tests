@@ -38,6 +38,19 @@ test "the offer keeps the deep stack, and follows the column" {
   expect saved_moves(tab) == moves("{deep_stack} 1c2")
 }
 
+test "a free hand is offered, though letting go would gain, and the other can still be picked" {
+  set_time_limit(120s)
+  (opening, column, free, key, gainful) = each(
+    ("3b4 3b4 1c5 3a5", 1, "A for 5 and 2", "b", "B for 6 and 1"),
+    ("1b1 3a4 3a4 1b7", 2, "C for 3 and 3", "a", "A for 2 and 1"),
+  )
+  tab = open_after(opening)
+  tab.hover("Column {column}")
+  expect offer(tab) == free
+  tab.press(key)
+  expect offer(tab) == gainful
+}
+
 test "the canvas lifts the offered hand from its column" {
   set_time_limit(120s)
   tab = open_after(deep_stack)
