@@ -59,6 +59,13 @@ pub live forecast: Turn? = if @move is some(move) {
 tested claim if @picked.hand is some(hand) { @marked_hand == hand }
 tested claim if @forecast is some(turn) { @marked_hand == turn.move.hand }
 
+// Someone who hasn't picked a hand is offered their earliest free one, if they have any.
+tested claim if session.can_move
+    and @picked.hand is none
+    and session.shown_pool.holds_of(@player).find(none) is some(free) {
+  @marked_hand == free
+}
+
 pub live objection: Text? = if @move is some(move) {
   session.position.refusal(move).map(reason => story.refusal_text(reason, session.position, move))
 } else {

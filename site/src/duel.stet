@@ -178,21 +178,18 @@ pub fn Duel.offered_hand(self, size: BallSize, column: Column, pries: Bool) -> H
     result == @spare_hand(column)
   }
 
-  // No hand leaves a better lead, and none that leaves the same is easier to spare.
-  claim every hand: Hand {
-    if lead_after(@position, Move { ..offer, hand }) is some(other) {
-      lead_after(@position, offer) is some(lead)
-        and lead >= other
-        and (lead > other or hand == result or is_spared_before(self, result, hand))
-    }
-  }
+  // Nobody lets go of a stack by default while they have a hand free.
+  claim is_earliest_free_if_any(@position, result)
 
-  // Nobody lets go of a stack by default while they have a hand free, unless they gain by it.
-  claim every hand: Hand {
-    if pool.held_by(mover, hand) is none and pool.held_by(mover, result) is not none {
-      lead_after(@position, offer) is some(lead)
-        and lead_after(@position, Move { ..offer, hand }) is some(other)
-        and lead > other
+  // If all three are holding, no hand leaves a better lead, and none that leaves the same has held
+  // on longer.
+  claim if every hand: Hand { pool.held_by(mover, hand) is not none } {
+    every hand: Hand {
+      if lead_after(@position, Move { ..offer, hand }) is some(other) {
+        lead_after(@position, offer) is some(lead)
+          and lead >= other
+          and (lead > other or hand == result or has_held_longer(self, result, hand))
+      }
     }
   }
 
@@ -213,11 +210,18 @@ spec fn lead_after(position: Game, move: Move) -> Int? {
   }
 }
 
-// Free hands go first, in the order of the alphabet, and then the others by their latest pushes.
-spec fn is_spared_before(duel: Duel, one: Hand, other: Hand) -> Bool {
-  (pool, mover) = (duel.position.pool, duel.position.mover)
-  if pool.held_by(mover, other) is none { return pool.held_by(mover, one) is none and one < other }
-  pool.held_by(mover, one) is none or any index, turn in duel.turns {
+spec fn is_earliest_free_if_any(position: Game, offered: Hand) -> Bool {
+  every hand: Hand {
+    if position.pool.held_by(position.mover, hand) is none {
+      position.pool.held_by(position.mover, offered) is none and offered <= hand
+    }
+  }
+}
+
+// Whether the mover's `other` hand has pushed since `one` last did.
+spec fn has_held_longer(duel: Duel, one: Hand, other: Hand) -> Bool {
+  mover = duel.position.mover
+  any index, turn in duel.turns {
     turn.before.mover == mover
       and turn.move.hand == other
       and every later in index..duel.turns.size {
@@ -235,11 +239,7 @@ pub fn Duel.spare_hand(self, column: Column?) -> Hand {
   }
 
   // Nobody lets go of a stack by default while they have a hand free.
-  claim every hand in all_hands {
-    if @position.pool.held_by(@position.mover, hand) is none {
-      @position.pool.held_by(@position.mover, result) is none
-    }
-  }
+  claim is_earliest_free_if_any(@position, result)
 
   holds = @position.pool.holds_of(@position.mover)
   able = all_hands.filter(hand => column is none or holds[hand] != column)
