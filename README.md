@@ -17,14 +17,14 @@ Any press on a column whose forecast isn't showing only brings that up. Two frie
 own pick of ball and hand, and their own Pry switch. On a short phone, a caption above or beside the
 pool repeats the foretold scores and the words that say to tap again, or why the push is refused.
 
-If you haven't picked a hand, the page offers the one that leaves you best off in the column that
-you aim at. Of the hands that may make the push, that's the one that leaves the best lead, which is
-your score less your rival's once the whole chain of escapes is over. So it may let go of a stack
-while another hand is free, if that gains. The offer follows the column, the ball and the Pry switch,
-and doesn't look ahead to the rival's answer. Between hands that leave the same lead, it's the
-earliest free one, or else the one that has held on longest. That order alone decides while no column
-is aimed at, or no hand may make the push, passing over a hand that holds the column. A hand that you
-picked, or that Hint lined up, is never swapped for another.
+If you haven't picked a hand, the page offers your earliest free one, so your stacks stay held. If all
+three are holding, it offers the one that leaves you best off in the column that you aim at. Of the
+hands that may make the push, that's the one that leaves the best lead, which is your score less your
+rival's once the whole chain of escapes is over. That offer follows the column, the ball and the Pry
+switch, and doesn't look ahead to the rival's answer. Between hands that leave the same lead, it's the
+one that has held on longest. That alone decides while no column is aimed at, or no hand may make the
+push, passing over a hand that holds the column. A hand that you picked, or that Hint lined up, is
+never swapped for another.
 
 To pry, turn on the Pry switch, or press P, before you push. It goes off after your push, Undo or a
 new game, and can't be turned on when you've no pry left or your tenth push is made. The forecast
@@ -105,10 +105,11 @@ with its own numbers and sums.
 - A game starts with an empty pool, free hands, and each player's twelve balls and two pries.
 - A move is refused just when the rules forbid it, and for a true reason. You're told that your hand
   is busy only if another could make the push. The wording of a refusal is only tested.
-- For a given ball, column and Pry switch, the offered hand may make the push if any may, and no hand
-  leaves a better lead. Of those that tie, it's the earliest free one, or else the one that has held on
-  longest. So it lets go of a stack while a hand is free only for a better lead.
-- While no column is aimed at, or no hand may make the push, a free hand is offered if there is one.
+- If any hand is free, the offered hand is the earliest free one, whatever the ball, the Pry switch
+  and the column, or with none aimed at. So it never lets go of a stack while a hand is free.
+- For a given ball, column and Pry switch, the offered hand may make the push if any may. If all three
+  are holding, no hand leaves a better lead, and of those that tie it's the one that has held on
+  longest.
 - A turn is its push, with any pry and squeeze, then its escapes one after another, and nothing else.
   Afterward, every stack has a hand on it, and no hand holds empty water.
 - Nobody pries more than twice in a game, or after round 10. Each player has two pries less those that
@@ -166,8 +167,8 @@ with its own numbers and sums.
 - That the page's offer follows the column, the ball and the switch, that the buttons, the canvas, the
   gauges and the push all use that hand, and which held hand is marked when there's no push to judge
   by.
-- That the offer never replaces a picked or hinted hand, and that the marked hand is the forecast's.
-  These are `tested claim`s in aim.stet. They don't check that the pick itself is kept: a move in
+- That the offer never replaces a picked or hinted hand, that otherwise the marked hand is the earliest
+  free one if there is one, and that the marked hand is the forecast's. These are `tested claim`s in aim.stet. They don't check that the pick itself is kept: a move in
   another tab clears it, and a Hint that arrives after it replaces it (see REVIEWS.md).
 - That on eight sizes of phone the answer to a tap is in view with the whole pool, and moves no
   button. On the seven whose panels are below the pool, it covers no ball or gauge. Phones were only

@@ -164,8 +164,9 @@ pub fn Duel.score_history(self, player: Player) -> List<Int> {
   [0] + @turns.map(turn => turn.after.pool.score(player))
 }
 
-// The hand to push with when the mover hasn't picked one. That's the one that leaves them the best
-// lead once the escapes are over, and of those that tie, the easiest to spare.
+// The hand to push with when the mover hasn't picked one. That's their earliest free one. If all
+// three are holding, it's the one that leaves the best lead once the escapes are over, and of those
+// that tie, the one that has held on longest.
 pub fn Duel.offered_hand(self, size: BallSize, column: Column, pries: Bool) -> Hand {
   spec pool = @position.pool
   spec mover = @position.mover
@@ -193,6 +194,7 @@ pub fn Duel.offered_hand(self, size: BallSize, column: Column, pries: Bool) -> H
     }
   }
 
+  if @position.pool.holds_of(@position.mover).has(none) { return @spare_hand(column) }
   leads = all_hands.filter_map(hand => {
     turn = @position.play(Move { size, hand, column, pries }) catch _ { return none }
     (hand, turn.after.lead(@position.mover))
@@ -222,15 +224,16 @@ spec fn is_earliest_free_if_any(position: Game, offered: Hand) -> Bool {
 spec fn has_held_longer(duel: Duel, one: Hand, other: Hand) -> Bool {
   mover = duel.position.mover
   any index, turn in duel.turns {
-    turn.before.mover == mover
-      and turn.move.hand == other
-      and every later in index..duel.turns.size {
-        duel.turns[later].before.mover != mover or duel.turns[later].move.hand != one
-      }
+    is_push_by(turn, mover, other)
+      and every later in index..duel.turns.size { not is_push_by(duel.turns[later], mover, one) }
   }
 }
 
-// The hand to offer when there's no push to judge by. That's a free hand, or else the one that has
+spec fn is_push_by(turn: Turn, player: Player, hand: Hand) -> Bool {
+  turn.before.mover == player and turn.move.hand == hand
+}
+
+// The hand to offer when leads don't decide. That's the earliest free one, or else the one that has
 // held on longest, leaving out any that's holding the column itself.
 pub fn Duel.spare_hand(self, column: Column?) -> Hand {
   // It's only on the column if all three are.
@@ -248,6 +251,12 @@ pub fn Duel.spare_hand(self, column: Column?) -> Hand {
 
 // The turn on which the mover's hand took hold, or -1 if it's free, which puts that first.
 fn Duel.busy_since(self, hand: Hand) -> Int {
+  claim if @position.pool.held_by(@position.mover, hand) is not none {
+    0 <= result < @turns.size and every index in result..@turns.size {
+      is_push_by(@turns[index], @position.mover, hand) == (index == result)
+    }
+  }
+
   if @position.pool.held_by(@position.mover, hand) is none { return -1 }
   @turns.find_last_where(turn => turn.before.mover == @position.mover and turn.move.hand == hand)
     else panic("a hand takes hold only by pushing")

@@ -47,10 +47,12 @@ test "of the hands that leave the best lead, the one that has held on longest is
   expect offer("3b2 2a6 2c3 2c4 3a5 1b1", "1?2") == ("C", 4, 3)
 }
 
-test "a hand that's holding on is offered before a free one only if letting go gains" {
+test "the earliest free hand is offered, whatever letting go would gain" {
   // Plum's ball is the deeper in column 4. Plum can hold a lift of 5 alone, but not one of 6.
   expect offer("1b1 3a4 2a4 1b7", "1?2") == ("C", 3, 3)
-  expect offer("1b1 3a4 3a4 1b7", "1?2") == ("A", 2, 1)
+  expect offer("1b1 3a4 3a4 1b7", "1?2") == ("C", 3, 3)
+  expect offer("3b4 3b4 1c5 3a5", "1?1") == ("A", 5, 2)
+  expect offer("1a1 1a7", "1?7!") == ("B", 2, 2)
 }
 
 test "when no hand may make the push, the spare hand is offered" {
@@ -58,20 +60,23 @@ test "when no hand may make the push, the spare hand is offered" {
   expect duel_of("1c1 1a7 1b1 1b7 1a1 1c7").offered_hand(:small, 0, false) == 0
 }
 
-// A plainer telling of the offer. It takes the hands as they were offered before leads counted, and
+// A plainer telling of the offer. If no hand is free, it takes them from the longest held, and
 // keeps the first that no other beats.
 fn plain_offer(duel: Duel, aimed: Move) -> Hand? {
   (position, mover) = (duel.position, duel.position.mover)
+  for hand in all_hands {
+    if position.pool.held_by(mover, hand) is none { return hand }
+  }
+
   var by_age = List<Hand>()
   for turn in duel.turns.filter(turn => turn.before.mover == mover) {
     by_age.retain(hand => hand != turn.move.hand)
     by_age.push(turn.move.hand)
   }
 
-  free = all_hands.filter(hand => position.pool.held_by(mover, hand) is none)
   var best: Hand? = none
   var best_lead = -1000
-  for hand in free + by_age.filter(hand => not free.has(hand)) {
+  for hand in by_age {
     if position.refusal(Move { ..aimed, hand }) is not none { continue }
     end = position.play(Move { ..aimed, hand }).after.pool
     lead = end.score(mover) - end.score(mover.rival())

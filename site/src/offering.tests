@@ -178,7 +178,13 @@ test "while no hand may make the push, leads don't count" {
 test "the rules say how the hand is offered" {
   tab = open_page()
   tab.click("Rules")
-  for words in ["leaves you the best lead", "has held on longest", "is never swapped"] {
+  for words in [
+    "your earliest free one",
+    "all three are holding",
+    "leaves you the best lead",
+    "has held on longest",
+    "is never swapped",
+  ] {
     expect tab.has_text(css(".rules"), words)
   }
 }

@@ -18,10 +18,10 @@ pub view Rules(on.close) {
       "into another column. The balls that were there all sink by one."
     </p>
     <p>
-      "If you don’t pick a hand, the page offers the one that leaves you the best lead, once the "
-      "push you’re aiming and all its escapes are over. Between equals, it takes a free hand, or else "
-      "the one that has held on longest. Only Hint looks ahead to your rival’s answer. A hand that "
-      "you picked, or that Hint lined up, is never swapped."
+      "If you don’t pick a hand, the page offers your earliest free one. If all three are holding, it "
+      "offers the one that leaves you the best lead, once the push you’re aiming and all its escapes "
+      "are over. Between equals, it takes the one that has held on longest. Only Hint looks ahead to "
+      "your rival’s answer. A hand that you picked, or that Hint lined up, is never swapped."
     </p>
     <h3>"Squeeze"</h3>
     <p>
