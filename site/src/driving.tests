@@ -82,6 +82,13 @@ pub fn accounts(tab: BrowserTab) -> List<Text> { tab.texts(css(".account")) }
 pub fn pries(tab: BrowserTab) -> List<Text> { tab.texts(css(".pries")) }
 pub fn gauges(tab: BrowserTab) -> List<Text> { tab.texts(css(".figures")) }
 
+// The letter of the hand that's marked, if any.
+pub fn marked(tab: BrowserTab) -> Text {
+  ["A", "B", "C"]
+    .filter(letter => tab.attribute("Hand {letter}", "aria-pressed") == "true")
+    .join("")
+}
+
 // Whose balls the canvas shows in a column, from the surface down, going by their colors.
 pub fn painted(tab: BrowserTab, column: Int) -> List<Player> {
   wait(1s)

@@ -1,6 +1,6 @@
 // The hand that the page offers to someone who hasn't picked one.
 import test_tabs { BrowserTab, css, wait }
-import ./driving { gauges, open_after, open_on_phone, open_page, scores, wait_for_calm }
+import ./driving { gauges, marked, open_after, open_on_phone, open_page, scores, wait_for_calm }
 import ./notation { moves }
 import ./opponent { crossroads }
 import ./saving { saved_moves }
@@ -12,12 +12,6 @@ const deep_stack = "3a4 1a7 3b4 1b7 1c1 1c7"
 
 // With a small ball in column 3, Coral's best hand is C, and with a large one it's A.
 const fragile = "1a6 1c7 3c4 3a4 3b2 2b5"
-
-fn marked(tab: BrowserTab) -> Text {
-  ["A", "B", "C"]
-    .filter(letter => tab.attribute("Hand {letter}", "aria-pressed") == "true")
-    .join("")
-}
 
 // The marked hand, which the forecast has to name too, and Coral's and Plum's foretold scores.
 fn offer(tab: BrowserTab) -> Text {
