@@ -1,7 +1,12 @@
 // A player's ball, hand and Pry switch stay as they chose them.
-import test_tabs { BrowserTab }
-import ./driving { marked, open_after, open_page, wait_for_calm }
-import ./pieces { BallSize }
+import json
+import random
+import test_tabs { BrowserTab, css }
+import ./driving { marked, open_after, open_page, start_game, wait_for_calm }
+import ./duel { Duel }
+import ./notation { moves }
+import ./opponent { Opponent }
+import ./pieces { BallSize, Hand, Player, letter_of }
 import ./saving { saved_moves }
 
 with test_tabs
@@ -29,4 +34,120 @@ test "a pick in a second tab outlasts the page's answer, until Undo" {
   expect second.is_visible("Your turn") and picker(second) == "1{hand}!"
   first.click("Undo")
   expect picker(second) == "1c"
+}
+
+// A frozen tab hears of several changes at once. And when two tabs answer together, one's push
+// takes the place of the other's.
+test "a tab that hears late keeps its pick just if nothing but the rival's push has happened" {
+  set_time_limit(120s)
+  (later, first, expected) = each(
+    ("1a1 1a7 1b2 1b6", "coral", "2a!"),
+    ("1a1 1a7 1b2 1b6 1c3 1c5", "coral", "2a"),
+    ("1a1 1a7 1b3 1b6", "coral", "2c"),
+    ("1a1 1a7", "coral", "2b"),
+    ("1a1 1a7 1b2", "plum", "2b"),
+  )
+  tab = open_after("1a1 1a7", rival: "paddler")
+  hear(tab, "1a1 1a7 1b2", "coral")
+  for key in ["m", "a", "p"] { tab.press(key) }
+  if each(false, true) { hear(tab, "1a1 1a7 1b2 1b5", "coral") }
+  hear(tab, later, first)
+  expect picker(tab) == expected
+}
+
+fn hear(tab: BrowserTab, words: Str, first: Str) {
+  made = json.encode(moves(words))
+  tab.store(:local, "duel", "\{\"opponent\":\"paddler\",\"first\":\"{first}\",\"moves\":{made}}")
+}
+
+// What one player has chosen in one tab, going by README.md.
+data Choice { size: BallSize = :small, hand: Hand? = none, pries: Bool = false }
+
+fn Choice.clear(edit self) { self = Choice { size: @size } }
+
+// Presses two of the picker's keys at random.
+fn choose(tab: BrowserTab, edit choice: Choice, game: Duel, player: Player, edit rng: random.Rng) {
+  hand: Hand = rng.below(3)
+  tab.press(letter_of(hand).lower_ascii())
+  choice.hand = hand
+  if rng.below(2) == 0 {
+    tab.press("p")
+    if game.position.pool.bar_to_prying(player) is none { choice.pries = not choice.pries }
+  } else {
+    tab.press("m")
+    if game.position.pool.stock(player, :medium) > 0 { choice.size = :medium }
+  }
+}
+
+type Deed = push | undo | new_game | escape | read_rules
+
+test "in any run of play in two tabs, a pick goes only at its owner's push, Escape, Undo or new game" {
+  set_time_limit(120s)
+  rival = each(Opponent.friend, :paddler)
+  var rng = random.new(each(0..2))
+  tabs = [open_after("1a4 1a4", rival: rival.name), open_page()]
+  for tab in tabs { tab.resize(390, 760) }
+  var choices = [[Choice {}; 2]; 2]
+  var deeds = [Deed.push, :push, :push, :push, :undo, :new_game, :escape, :read_rules]
+  rng.shuffle(edit deeds)
+  for deed in deeds {
+    acting = rng.below(2)
+    (tab, other) = (tabs[acting], tabs[1 - acting])
+    game = duel.replay(rival, :coral, saved_moves(tab))
+    mover = game.position.mover
+    choose(other, edit choices[1 - acting][Int(mover)], game, mover, edit rng)
+    match deed {
+      :push => {
+        choice = copy choices[acting][Int(mover)]
+        move = game.position.legal_moves().first_where(move => {
+          move.hand == (choice.hand else move.hand) and move.pries == choice.pries
+        }) else continue
+
+        tab.click("Column {move.column + 1}")
+        tab.hover(css("h1"))
+        for edit both in choices { both[Int(mover)].clear() }
+
+        // While the push plays out, its own tab still shows the pusher's picker.
+        pushed = duel.replay(rival, :coral, saved_moves(tab))
+        expect pushed.turns.size == game.turns.size + 1
+        next: Player = if rival == :friend { mover.rival() } else { :coral }
+        choose(tab, edit choices[acting][Int(mover)], pushed, mover, edit rng)
+        choose(other, edit choices[1 - acting][Int(next)], pushed, next, edit rng)
+        wait_for_calm(tab)
+      }
+      :undo | :new_game => {
+        if deed == :undo and game.turns.is_empty() { continue }
+        if deed == :undo { tab.press("u") } else { start_game(tab, rival.label) }
+        for edit both in choices {
+          for edit choice in both { choice.clear() }
+        }
+
+        if deed == :new_game { choices[acting] = [Choice {}; 2] }
+      }
+      :escape => {
+        tab.press("escape")
+        choices[acting][Int(mover)].hand = none
+      }
+      :read_rules => {
+        other.click("Rules")
+        other.press("escape")
+      }
+    }
+
+    now = duel.replay(rival, :coral, saved_moves(tab))
+    for index, either in tabs {
+      expect picker(either) == choices[index][Int(now.position.mover)].shown(now)
+    }
+  }
+}
+
+fn Choice.shown(self, game: Duel) -> Text {
+  size: BallSize = if game.position.pool.stock(game.position.mover, @size) > 0 {
+    @size
+  } else {
+    :small
+  }
+
+  hand = letter_of(@hand else game.spare_hand(none)).lower_ascii()
+  "{size.lift}{hand}{if @pries { "!" } else { "" }}"
 }
