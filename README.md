@@ -26,6 +26,10 @@ one that has held on longest. That alone decides while no column is aimed at, or
 push, passing over a hand that holds the column. A hand that you picked, or that Hint lined up, is
 never swapped for another.
 
+A picked hand stays picked until you choose another, ask for Hint, press Escape, push, undo or start a
+new game. Your rival's push never changes your ball, hand or switch, whichever tab it's made in. Each
+tab has its own picks, and your push, Undo or a new game clears the hand and the switch in all of them.
+
 To pry, turn on the Pry switch, or press P, before you push. It goes off after your push, Undo or a
 new game, and can't be turned on when you've no pry left or your tenth push is made. The forecast
 marks the pried hand and a squeezed ball's way in pink. The scoreboard shows each player's pries, and
@@ -126,6 +130,10 @@ with its own numbers and sums.
   that move.
 - A tab saves over the stored game if it's the one that the tab last saw, and otherwise leaves it
   alone. Reading and writing the browser's storage is only tested.
+- When a tab hears of one more push, the rule that decides about your pick keeps it if that's your
+  rival's, and clears it if it's yours. It clears it too if the game has got shorter, is empty, or has
+  another opponent or starter. That the page follows this rule, and what it says of several changes at
+  once, is only tested.
 
 **The opponent**
 
@@ -168,8 +176,8 @@ with its own numbers and sums.
   gauges and the push all use that hand, and which held hand is marked when there's no push to judge
   by.
 - That the offer never replaces a picked or hinted hand, that otherwise the marked hand is the earliest
-  free one if there is one, and that the marked hand is the forecast's. These are `tested claim`s in aim.stet. They don't check that the pick itself is kept: a move in
-  another tab clears it, and a Hint that arrives after it replaces it (see REVIEWS.md).
+  free one if there is one, and that the marked hand is the forecast's. These are `tested claim`s in aim.stet.
+- That the pick itself is kept or cleared as it should be, in drawn runs of play in two tabs.
 - That on eight sizes of phone the answer to a tap is in view with the whole pool, and moves no
   button. On the seven whose panels are below the pool, it covers no ball or gauge. Phones were only
   emulated.

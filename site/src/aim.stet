@@ -97,8 +97,8 @@ pub fn focus_on(target: Column) {
 pub fn commit() {
   turn = @forecast else return
   sounds.wake()
-  put_down()
-  @picks[Int(@player)].pries = false
+  look_away()
+  clear_pick(@player)
   session.play(turn.move)
 }
 
@@ -114,18 +114,18 @@ pub action hint() {
   focus_on(best.column)
 }
 
-// The ball stays picked, since a player often wants another like it.
-pub fn put_down() {
+pub fn look_away() {
   hint.stop()
-  @picks[Int(@player)].hand = none
   @column = none
 }
 
-// After a jump to another position, a hand may no longer hold what it did when it was picked,
-// and a pry may no longer be wanted.
-pub fn reset() {
-  put_down()
-  for edit pick in @picks { pick = Pick { size: pick.size } }
+pub fn put_down() {
+  look_away()
+  @picks[Int(@player)].hand = none
 }
+
+// After a push or an Undo, a hand may no longer hold what it did when it was picked, and a pry may no
+// longer be wanted. The ball stays picked, since a player often wants another like it.
+pub fn clear_pick(owner: Player) { @picks[Int(owner)] = Pick { size: @picks[Int(owner)].size } }
 
 pub fn forget_picks() { @picks = [Pick {}; 2] }

@@ -48,16 +48,30 @@ test "a tab that hears late keeps its pick just if nothing but the rival's push 
     ("1a1 1a7 1b2", "plum", "2b"),
   )
   tab = open_after("1a1 1a7", rival: "paddler")
-  hear(tab, "1a1 1a7 1b2", "coral")
+  change_elsewhere(tab, "1a1 1a7 1b2")
   for key in ["m", "a", "p"] { tab.press(key) }
-  if each(false, true) { hear(tab, "1a1 1a7 1b2 1b5", "coral") }
-  hear(tab, later, first)
+  if each(false, true) { change_elsewhere(tab, "1a1 1a7 1b2 1b5") }
+  change_elsewhere(tab, later, first: first)
   expect picker(tab) == expected
 }
 
-fn hear(tab: BrowserTab, words: Str, first: Str) {
+test "it's the same for a tab that only finds out as it goes to answer" {
+  (later, expected) = each(("1a1 1a7 1b2 1b6", "2a!"), ("1a1 1a7", "2b"))
+  tab = open_after("1a1 1a7 1b2", rival: "paddler")
+  for key in ["m", "a", "p"] { tab.press(key) }
+  change_elsewhere(tab, later, is_heard: false)
+  wait_for_calm(tab)
+  expect saved_moves(tab) == moves(later) and picker(tab) == expected
+}
+
+fn change_elsewhere(tab: BrowserTab, words: Str, first: Str = "coral", is_heard: Bool = true) {
   made = json.encode(moves(words))
-  tab.store(:local, "duel", "\{\"opponent\":\"paddler\",\"first\":\"{first}\",\"moves\":{made}}")
+  tab.store(
+    :local,
+    "duel",
+    "\{\"opponent\":\"paddler\",\"first\":\"{first}\",\"moves\":{made}}",
+    is_heard: is_heard,
+  )
 }
 
 // What one player has chosen in one tab, going by README.md.

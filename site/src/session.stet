@@ -19,6 +19,9 @@ pub var playback: Playback? = none
 // Whether the duel's last change was made in another tab.
 var is_following = false
 
+// The duel as it was before any change that this tab has yet to follow.
+var last_seen = copy @current
+
 pub live position = @playback?.turn.before else @current.position
 pub live shown_pool = @playback?.beat.to else @position.pool
 live awaits_move = @playback is none and not @position.is_over()
@@ -39,7 +42,9 @@ pub fn undo() {
   if not @current.can_take_back() { return }
   var earlier = copy @current
   earlier.take_back()
-  if change_to(earlier) { cut_to_current() }
+  if not change_to(earlier) { return }
+  cut_to_current()
+  for player in Player.all { aim.clear_pick(player) }
 }
 
 pub fn play(move: Move) {
@@ -51,12 +56,16 @@ pub fn play(move: Move) {
 // If another tab got in first, this returns false, and shows that tab's duel instead.
 fn change_to(next: Duel) -> Bool {
   is_saved = saving.save(next)
-  if is_saved { @is_following = false } else { follow_other_tab() }
+  if is_saved { (@is_following, @last_seen) = (false, next) } else { follow_other_tab() }
   is_saved
 }
 
 pub fn follow_other_tab() {
-  @is_following = true
+  for player in Player.all {
+    if not @current.keeps_pick(player, @last_seen) { aim.clear_pick(player) }
+  }
+
+  (@is_following, @last_seen) = (true, @current)
   cut_to_current()
 }
 
@@ -64,7 +73,7 @@ pub fn follow_other_tab() {
 fn cut_to_current() {
   show.stop()
   @playback = none
-  aim.reset()
+  aim.look_away()
 }
 
 action show(turn: Turn) {
