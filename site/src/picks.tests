@@ -1,7 +1,7 @@
 // A player's ball, hand and Pry switch stay as they chose them.
 import json
 import random
-import test_tabs { BrowserTab, css }
+import test_tabs { BrowserTab, css, wait }
 import ./driving { marked, open_after, open_page, start_game, wait_for_calm }
 import ./duel { Duel }
 import ./notation { moves }
@@ -72,6 +72,21 @@ fn change_elsewhere(tab: BrowserTab, words: Str, first: Str = "coral", is_heard:
     "\{\"opponent\":\"paddler\",\"first\":\"{first}\",\"moves\":{made}}",
     is_heard: is_heard,
   )
+}
+
+const usual = "3a4 1a7 3b4 1b7 1c1 1c7"
+
+test "a late Hint doesn't swap a hand that was picked after it, but the next Hint does" {
+  set_time_limit(120s)
+  tab = open_after(usual)
+  for key in ["h", "a"] { tab.press(key) }
+  wait(10s)
+  tab.hover("Column 2")
+  expect picker(tab) == "1a" and tab.texts(css(".swing b")) == ["2", "6"]
+  tab.press("h")
+  tab.hover("Column 3")
+  wait(100ms)
+  expect picker(tab) == "1c" and tab.has_text(css(".push"), "into column 4")
 }
 
 // What one player has chosen in one tab, going by README.md.
