@@ -4,6 +4,7 @@ import random
 import test_tabs { BrowserTab, css, wait }
 import ./driving { marked, open_after, open_page, start_game, wait_for_calm }
 import ./duel { Duel }
+import ./keys
 import ./notation { moves }
 import ./opponent { Opponent }
 import ./pieces { BallSize, Hand, Player, letter_of }
@@ -87,6 +88,47 @@ test "a late Hint doesn't swap a hand that was picked after it, but the next Hin
   tab.hover("Column 3")
   wait(100ms)
   expect picker(tab) == "1c" and tab.has_text(css(".push"), "into column 4")
+}
+
+// Hint would line up 1c4, which changes all three of "2b!".
+test "whatever is done while Hint thinks, a choice stands, and mere aiming lets the Hint through" {
+  set_time_limit(120s)
+  tab = open_after(usual)
+  tab.resize(390, 760)
+  for command in keys.commands.filter(command => command.id != :undo) {
+    ask_after_a_pick(tab)
+    tab.press("{command.keys}")
+    expect_outcome(tab, is_choice: command.id is not (:step(_) | :hint))
+  }
+
+  for button in ["Small ball", "Medium ball", "Large ball", "Hand A", "Hand B", "Hand C", "Pry"] {
+    ask_after_a_pick(tab)
+    tab.click(button)
+    expect_outcome(tab, is_choice: true)
+  }
+
+  ask_after_a_pick(tab)
+  for target in ["Column 2", "Hand A"] { tab.hover(target) }
+  expect_outcome(tab, is_choice: false)
+}
+
+fn ask_after_a_pick(tab: BrowserTab) {
+  for key in ["escape", "m", "b"] { tab.press(key) }
+  if picker(tab) != "2b!" { tab.press("p") }
+  tab.press("h")
+}
+
+fn expect_outcome(tab: BrowserTab, is_choice: Bool) {
+  chosen = picker(tab)
+  wait(100ms)
+  expect chosen != "1c" and picker(tab) == if is_choice { chosen } else { "1c" }
+}
+
+test "a key that can pick nothing doesn't cancel a Hint" {
+  tab = open_after("3a1 3a7 3b2 3b6 3c3 3c5")
+  for key in ["h", "l"] { tab.press(key) }
+  wait(100ms)
+  expect tab.is_enabled("Push it")
 }
 
 // What one player has chosen in one tab, going by README.md.
