@@ -35,8 +35,9 @@ new game, and can't be turned on when you've no pry left or your tenth push is m
 marks the pried hand and a squeezed ball's way in pink. The scoreboard shows each player's pries, and
 who would win a tie.
 
-Hint lines up the move that the strongest opponent would make, and sets the switch on or off. The
-opponents and Hint spend a pry only when, as far as they look, it makes sure of a better lead than
+Hint lines up the move that the strongest opponent would make, and sets the switch on or off. The later
+choice wins: Hint replaces what you'd picked, and picking a ball or a hand, or switching Pry, cancels a
+Hint that hasn't arrived. Aiming doesn't. The opponents and Hint spend a pry only when, as far as they look, it makes sure of a better lead than
 every move without one. Undo goes back to before your last push, even once the game is over, and gives
 back the pries that it undoes.
 
@@ -177,7 +178,8 @@ with its own numbers and sums.
   by.
 - That the offer never replaces a picked or hinted hand, that otherwise the marked hand is the earliest
   free one if there is one, and that the marked hand is the forecast's. These are `tested claim`s in aim.stet.
-- That the pick itself is kept or cleared as it should be, in drawn runs of play in two tabs.
+- That the pick itself is kept or cleared as it should be, in drawn runs of play in two tabs, and
+  after each key or button that's pressed while Hint thinks.
 - That on eight sizes of phone the answer to a tap is in view with the whole pool, and moves no
   button. On the seven whose panels are below the pool, it covers no ball or gauge. Phones were only
   emulated.

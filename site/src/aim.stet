@@ -74,14 +74,20 @@ pub live objection: Text? = if @move is some(move) {
 
 fn is_in_stock(wanted: BallSize) -> Bool { session.shown_pool.stock(@player, wanted) > 0 }
 
-pub fn pick_size(wanted: BallSize) {
-  if is_in_stock(wanted) { @picks[Int(@player)].size = wanted }
+// The later choice wins, so this cancels a hint that hasn't arrived.
+fn choose(pick: Pick) {
+  hint.stop()
+  @picks[Int(@player)] = pick
 }
 
-pub fn pick_hand(wanted: Hand) { @picks[Int(@player)].hand = wanted }
+pub fn pick_size(wanted: BallSize) {
+  if is_in_stock(wanted) { choose(Pick { ..@picked, size: wanted }) }
+}
+
+pub fn pick_hand(wanted: Hand) { choose(Pick { ..@picked, hand: wanted }) }
 
 pub fn switch_pry() {
-  if @bar_to_prying is none { @picks[Int(@player)].pries = not @pries }
+  if @bar_to_prying is none { choose(Pick { ..@picked, pries: not @pries }) }
 }
 
 // Someone who aims while they wait gets the forecast when their turn comes.
