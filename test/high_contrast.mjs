@@ -5,6 +5,21 @@ import { check } from "./chromium.mjs"
 
 const opening = "3b4 3b4 1c5 3a5 1a2 3a3"
 
+// In round 11, Plum has run out of two sizes of ball, and it's too late to pry.
+const late = "1a1 1a7 1a2 1a6 1a1 1a7 1a2 1a6 1a1 1a7 2a2 2a6 2a1 2a7 2a2 2a6 2a1 2a7 3a2 3a6 3a1"
+
+// Between them, these show every button in each of its states, and in both players' colors.
+const screens = [
+  { words: opening },
+  { words: opening, keys: ["p", "ArrowLeft"] },
+  { words: "3a4", keys: ["p", "l", "c", "ArrowLeft"] },
+  { words: opening, button: "Pry" },
+  { words: opening, button: "Hand A" },
+  { words: late },
+  { words: `${late} 3a7 3a2 3a6` },
+  { words: "", button: "New game", within: "dialog" },
+]
+
 async function open(tab, theme, words) {
   await tab.send("Emulation.setDeviceMetricsOverride", { width: 390, height: 844, deviceScaleFactor: 2, mobile: false })
   await tab.send("Emulation.setEmulatedMedia", { features: [
@@ -45,26 +60,23 @@ function compare(tab, pictures, boxes) {
   }, pictures, boxes)
 }
 
-// Compares the words in these buttons with what's behind them.
+// Compares the words in these buttons with what's behind them. It leaves them hidden.
 async function expectReadable(tab, selector) {
-  const words = await tab.run(selector => [...document.querySelectorAll(selector)].flatMap(button => {
-    const found = []
-    const texts = document.createTreeWalker(button, NodeFilter.SHOW_TEXT)
-    while (texts.nextNode()) {
+  const shown = await picture(tab)
+  const words = await tab.run(selector => [...document.querySelectorAll(selector)]
+    .flatMap(button => [button, ...button.querySelectorAll("*")])
+    .flatMap(element => [...element.childNodes].filter(node => node instanceof Text))
+    .map(node => {
       const range = new Range()
-      range.selectNode(texts.currentNode)
+      range.selectNode(node)
       const box = range.getBoundingClientRect().toJSON()
-      if (box.width > 0) found.push({ text: texts.currentNode.data, box })
-    }
-    return found
-  }), selector)
+      range.surroundContents(Object.assign(document.createElement("hidden-words"), { style: "visibility: hidden" }))
+      return { text: node.data, box }
+    })
+    .filter(word => word.box.width > 0), selector)
   assert(words.length > 0)
 
-  const shown = await picture(tab)
-  await tab.run(() => { document.body.style.webkitTextFillColor = "transparent" })
   const hidden = await picture(tab)
-  await tab.run(() => { document.body.style.webkitTextFillColor = "" })
-
   const contrasts = await compare(tab, [shown, hidden], words.map(word => word.box))
   const faint = words.filter((_, index) => contrasts[index].best < 4.5).map(word => word.text)
   assert(faint.length == 0, `can't read ${JSON.stringify(faint)}`)
@@ -92,4 +104,20 @@ await check(["light", "dark"].flatMap(theme => [
     await open(tab, theme, opening)
     await expectReadable(tab, ".choice[aria-pressed=true]")
   }],
+
+  [`a ball or a hand looks different when it's picked, in ${theme}`, async tab => {
+    await open(tab, theme, opening)
+    for (const [label, key] of [["Medium ball", "m"], ["Large ball", "l"]]) await expectTwoLooks(tab, label, key, "s")
+    for (const [label, key] of [["Hand A", "a"], ["Hand C", "c"]]) await expectTwoLooks(tab, label, key, "b")
+  }],
+
+  ...screens.map(({ words, keys = [], button, within = "main" }, index) => [
+    `every button on screen ${index + 1} can be read, in ${theme}`,
+    async tab => {
+      await open(tab, theme, words)
+      for (const key of keys) await tab.press(key)
+      if (button) await tab.click(`[aria-label="${button}"]`)
+      await expectReadable(tab, `${within} button`)
+    },
+  ]),
 ]))
