@@ -183,6 +183,8 @@ with its own numbers and sums.
 - That on eight sizes of phone the answer to a tap is in view with the whole pool, and moves no
   button. On the seven whose panels are below the pool, it covers no ball or gauge. Phones were only
   emulated.
+- That with forced colors, light or dark, the Pry switch and a picked ball or hand stand out, and every
+  button's words can be read. A script in test/ compares pictures of Chromium's emulation.
 - When the Pry switch goes on and off, and the advice for a refused pry. That it's never on for
   someone who has none left, or is too late, is another `tested claim` in aim.stet.
 - The rest of the page: forecasts with their words and pink arrows, gauges, scores, the words for a

@@ -129,3 +129,8 @@ canvas {
 
   .stage { height: max(100dvh - var(--top-height), 19rem); }
 }
+
+/* Forced colors have their own color for what's disabled, which can't be read if it's faded too. */
+@media (forced-colors: active) {
+  button:disabled { opacity: 1; }
+}

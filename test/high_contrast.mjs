@@ -8,7 +8,7 @@ const opening = "3b4 3b4 1c5 3a5 1a2 3a3"
 // In round 11, Plum has run out of two sizes of ball, and it's too late to pry.
 const late = "1a1 1a7 1a2 1a6 1a1 1a7 1a2 1a6 1a1 1a7 2a2 2a6 2a1 2a7 2a2 2a6 2a1 2a7 3a2 3a6 3a1"
 
-// Between them, these show every button in each of its states, and in both players' colors.
+// Between them, these show every button, and the picker on, off and disabled, in both players' colors.
 const screens = [
   { words: opening },
   { words: opening, keys: ["p", "ArrowLeft"] },
@@ -17,11 +17,13 @@ const screens = [
   { words: opening, button: "Hand A" },
   { words: late },
   { words: `${late} 3a7 3a2 3a6` },
+  { words: "", size: { width: 1100, height: 600 } },
   { words: "", button: "New game", within: "dialog" },
+  { words: "", button: "Rules", within: "dialog", size: { width: 640, height: 1400 } },
 ]
 
-async function open(tab, theme, words) {
-  await tab.send("Emulation.setDeviceMetricsOverride", { width: 390, height: 844, deviceScaleFactor: 2, mobile: false })
+async function open(tab, theme, words, size = { width: 390, height: 844 }) {
+  await tab.send("Emulation.setDeviceMetricsOverride", { ...size, deviceScaleFactor: 2, mobile: false })
   await tab.send("Emulation.setEmulatedMedia", { features: [
     { name: "forced-colors", value: "active" },
     { name: "prefers-color-scheme", value: theme },
@@ -111,10 +113,10 @@ await check(["light", "dark"].flatMap(theme => [
     for (const [label, key] of [["Hand A", "a"], ["Hand C", "c"]]) await expectTwoLooks(tab, label, key, "b")
   }],
 
-  ...screens.map(({ words, keys = [], button, within = "main" }, index) => [
+  ...screens.map(({ words, keys = [], button, within = "main", size }, index) => [
     `every button on screen ${index + 1} can be read, in ${theme}`,
     async tab => {
-      await open(tab, theme, words)
+      await open(tab, theme, words, size)
       for (const key of keys) await tab.press(key)
       if (button) await tab.click(`[aria-label="${button}"]`)
       await expectReadable(tab, `${within} button`)

@@ -85,3 +85,21 @@
   h2 { display: none; }
   .choice { padding: 0; }
 }
+
+/* Forced colors drop backgrounds, and with them the switch. Whatever opts out of that has to take
+   both its background and its words' color from the theme. */
+@media (forced-colors: active) {
+  .choice:enabled[aria-pressed="true"], .pry[aria-checked="true"] {
+    forced-color-adjust: none;
+    border-color: Highlight;
+    color: HighlightText;
+    background: Highlight;
+  }
+
+  .hand { color: inherit; }
+  .ball { color: var(--ink); }
+  .choice:disabled, .pry:disabled :not(small) { opacity: 1; }
+
+  .pry .track { border: 1px solid; background: none; }
+  .track::before { box-sizing: border-box; border: 0.425em solid; background: none; }
+}
