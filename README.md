@@ -17,7 +17,7 @@ Any press on a column whose forecast isn't showing only brings that up. Two frie
 own pick of ball and hand, and their own Pry switch. On a short phone, a caption above or beside the
 pool repeats the foretold scores and the words that say to tap again, or why the push is refused.
 
-If you haven't picked a hand, the page offers your earliest free one, so your stacks stay held. If all
+If you haven't picked a hand, the page offers your earliest free one, and lets go of nothing. If all
 three are holding, it offers the one that leaves you best off in the column that you aim at. Of the
 hands that may make the push, that's the one that leaves the best lead, which is your score less your
 rival's once the whole chain of escapes is over. That offer follows the column, the ball and the Pry
@@ -35,11 +35,11 @@ new game, and can't be turned on when you've no pry left or your tenth push is m
 marks the pried hand and a squeezed ball's way in pink. The scoreboard shows each player's pries, and
 who would win a tie.
 
-Hint lines up the move that the strongest opponent would make, and sets the switch on or off. The later
-choice wins: Hint replaces what you'd picked, and picking a ball or a hand, or switching Pry, cancels a
-Hint that hasn't arrived. Aiming doesn't. The opponents and Hint spend a pry only when, as far as they look, it makes sure of a better lead than
-every move without one. Undo goes back to before your last push, even once the game is over, and gives
-back the pries that it undoes.
+Hint lines up the move that the strongest opponent would make, and sets the switch on or off. The
+later choice wins: Hint replaces what you'd picked, and picking a ball or a hand, or switching Pry,
+cancels a Hint that hasn't arrived. Aiming doesn't. The opponents and Hint spend a pry only when, as
+far as they look, it makes sure of a better lead than every move without one. Undo goes back to before
+your last push, even once the game is over, and gives back the pries that it undoes.
 
 A game that was saved before squeezes and pries opens where it was, with two pries each, and goes on
 under the rules below.
@@ -55,11 +55,22 @@ itself, and the picture stands still meanwhile.
 ## Limits
 
 - There's one game for each browser. New game in any tab replaces it in all of them.
-- There's no Redo. Undo, New game and Play again can't be taken back.
+- There's no Redo. Undo, New game and Play again can't be taken back, and New game doesn't warn that
+  the game under way will be lost.
+- Picks aren't saved, so a reload forgets them.
+- A tab that's opened during your push answers it at once, and the first tab doesn't play that out.
+- Of two pushes made in two tabs at the same moment, one is dropped with no notice.
 - There's no notice of a damaged save. The page starts a new game, or stops at the first forbidden
   move.
 - A forecast goes when the mouse leaves the pool, even to scroll the words of a long chain. The canvas
   always shows the whole chain.
+- On a short phone, the words for each escape, and some of the picker, may need scrolling.
+- On a small phone on its side, at 667×375 or less, the gauges' figures can run into each other.
+- After a swipe from a column, or a press that's dragged off it, Enter there does nothing the first
+  time.
+- The advice for a refused pry can leave out a column where another hand could pry.
+- A finger can't unpick a hand. That takes Escape.
+- The hands on a crowded column cover each other's letters.
 
 ## The rules
 
@@ -177,7 +188,8 @@ with its own numbers and sums.
   gauges and the push all use that hand, and which held hand is marked when there's no push to judge
   by.
 - That the offer never replaces a picked or hinted hand, that otherwise the marked hand is the earliest
-  free one if there is one, and that the marked hand is the forecast's. These are `tested claim`s in aim.stet.
+  free one if there is one, and that the marked hand is the forecast's. These are `tested claim`s in
+  aim.stet.
 - That the pick itself is kept or cleared as it should be, in drawn runs of play in two tabs, and
   after each key or button that's pressed while Hint thinks.
 - That on eight sizes of phone the answer to a tap is in view with the whole pool, and moves no
@@ -203,7 +215,8 @@ The scenery was checked by eye. The code for the sounds runs in the tests, but n
 
 ## The code
 
-It's all in site/src.
+It's all in site/src. The scripts in test/ drive the built page in Chromium, for the network and forced
+colors, which a page test can't reach.
 
 | Part | Files |
 |-|-|

@@ -130,8 +130,8 @@ pub fn put_down() {
   @picks[Int(@player)].hand = none
 }
 
-// After a push or an Undo, a hand may no longer hold what it did when it was picked, and a pry may no
-// longer be wanted. The ball stays picked, since a player often wants another like it.
+// After a push or an Undo, a hand may no longer hold what it did when it was picked, and a pry may
+// no longer be wanted. The ball stays picked, since a player often wants another like it.
 pub fn clear_pick(owner: Player) { @picks[Int(owner)] = Pick { size: @picks[Int(owner)].size } }
 
 pub fn forget_picks() { @picks = [Pick {}; 2] }

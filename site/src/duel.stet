@@ -168,7 +168,8 @@ pub fn Duel.keeps_pick(self, person: Player, earlier: Duel) -> Bool {
   if @opponent != earlier.opponent or @first != earlier.first { return false }
   if @turns.is_empty() or @turns.size < earlier.turns.size { return false }
 
-  // The page's last push is left out, since it may have made another in a second tab at that moment.
+  // The page's last push is left out, since it may have made another in a second tab at that
+  // moment.
   settled = (earlier.turns.find_last_where(turn => @is_person(turn.before.mover)) else -1) + 1
   @turns[..settled] == earlier.turns[..settled]
     and @turns[settled..].all(turn => turn.before.mover != person)
