@@ -105,9 +105,16 @@ task answer {
 pub fn move_of(thinker: Opponent) -> Move? {
   foresight = try thinker.foresight
   (searched, seed) = (@position, Random.below(1_000_000))
-  if not await is_worker_ready() { return opponent.choose(searched, foresight, seed: seed) }
-  await worker.run(() => opponent.choose(searched, foresight, seed: seed))
-    else opponent.choose(searched, foresight, seed: seed)
+  if await is_worker_ready()
+      and await worker.run(() => opponent.choose(searched, foresight, seed: seed)) is some(best) {
+    return best
+  }
+
+  found = opponent.choose(searched, foresight, seed: seed)
+
+  // Any key or tap that came during the search is heard first, since it may cancel it.
+  await sleep(50ms)
+  found
 }
 
 // A new worker has to fetch its script, which may never come. Only that wait is limited, so that a
