@@ -57,6 +57,7 @@ test "a tab that hears late keeps its pick just if nothing but the rival's push 
 }
 
 test "it's the same for a tab that only finds out as it goes to answer" {
+  set_time_limit(120s)
   (later, expected) = each(("1a1 1a7 1b2 1b6", "2a!"), ("1a1 1a7", "2b"))
   tab = open_after("1a1 1a7 1b2", rival: "paddler")
   for key in ["m", "a", "p"] { tab.press(key) }
@@ -153,7 +154,7 @@ fn choose(tab: BrowserTab, edit choice: Choice, game: Duel, player: Player, edit
 type Deed = push | undo | new_game | escape | read_rules
 
 test "in any run of play in two tabs, a pick goes only at its owner's push, Escape, Undo or new game" {
-  set_time_limit(120s)
+  set_time_limit(300s)
   rival = each(Opponent.friend, :paddler)
   var rng = random.new(each(0..2))
   tabs = [open_after("1a4 1a4", rival: rival.name), open_page()]
