@@ -1,7 +1,7 @@
-import test_tabs { BrowserTab, css, open_blank_tab, wait }
+import test_tabs { BrowserTab, css, wait }
 import ./driving {
-  accounts, gauges, open_after, open_for_two, open_page, painted, push, scores, start_game,
-  wait_for_calm,
+  accounts, gauges, open_after, open_for_two, open_on_phone, open_page, painted, push, scores,
+  shrink_for_speed, wait_for_calm,
 }
 import ./opponent { crossroads }
 import ./saving { saved_moves }
@@ -113,10 +113,7 @@ test "a player whose hands all hold the column is sent to another column" {
 }
 
 test "a finger's first tap looks ahead, and its second pushes" {
-  tab = open_blank_tab()
-  tab.add_touch_screen()
-  tab.visit("/")
-  start_game(tab, "Friend")
+  tab = open_on_phone("")
   tab.tap("Column 2")
   tab.tap("Column 3")
   tab.tap("Large ball")
@@ -176,7 +173,7 @@ type Distraction = nothing | arrow | escape | hint | undo | own_push
 test "whatever came before it, a press pushes just when its column's forecast was showing" {
   set_time_limit(120s)
   tab = open_after(crossroads)
-  tab.resize(390, 760)
+  shrink_for_speed(tab)
   tab.focus("Column 2")
   tab.hover("Column 2")
   match Distraction.all[each(0..Distraction.all.size)] {
@@ -222,7 +219,7 @@ test "a hand that Coral picks while the push plays out isn't picked for Plum" {
 test "whatever is picked during a push is kept for the player whose picker was showing" {
   set_time_limit(120s)
   tab = open_after("1a1 1a7", rival: each("friend", "paddler"))
-  tab.resize(390, 760)
+  shrink_for_speed(tab)
   (ball, letter) = each(("Medium", "A"), ("Large", "B"), ("Small", "C"))
   tab.click("Column 3")
   tab.click("{ball} ball")

@@ -1,8 +1,8 @@
 // Steps and questions that the page tests share.
-import json
 import test_tabs { BrowserTab, css, open_blank_tab, open_tab, role, wait }
 import ./notation { moves }
 import ./pieces { Player, letter_of }
+import ./saving { store_game }
 
 // Every frame has to be painted, so the tests ask for few of them.
 pub fn open_page() -> BrowserTab {
@@ -21,7 +21,8 @@ pub fn open_for_two() -> BrowserTab {
 // A page that finds these moves in its save.
 pub fn open_after(words: Str, rival: Str = "friend", first: Str = "coral") -> BrowserTab {
   tab = open_page()
-  reopen_after(tab, words, rival: rival, first: first)
+  store_game(tab, words, rival: rival, first: first)
+  tab.reload()
   tab
 }
 
@@ -31,18 +32,13 @@ pub fn open_on_phone(words: Str) -> BrowserTab {
   tab.add_touch_screen()
   tab.visit("/")
   tab.set_frame_rate(2)
-  reopen_after(tab, words)
+  store_game(tab, words)
+  tab.reload()
   tab
 }
 
-fn reopen_after(tab: BrowserTab, words: Str, rival: Str = "friend", first: Str = "coral") {
-  tab.store(
-    :local,
-    "duel",
-    "\{\"opponent\":\"{rival}\",\"first\":\"{first}\",\"moves\":{json.encode(moves(words))}}",
-  )
-  tab.reload()
-}
+// A small canvas is quicker to paint, which counts in a test that has many frames or many cases.
+pub fn shrink_for_speed(tab: BrowserTab) { tab.resize(390, 760) }
 
 pub fn start_game(tab: BrowserTab, rival: Str, first: Str = "Coral") {
   tab.click("New game")

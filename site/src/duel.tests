@@ -1,4 +1,4 @@
-import ./notation { move, moves }
+import ./notation { move, moves, usual }
 import ./pieces { letter_of }
 
 fn duel_of(words: Str) -> Duel {
@@ -26,7 +26,7 @@ fn offer(words: Str, push: Str) -> (Text, Int, Int) {
 }
 
 test "the offer keeps a deep stack, though its hand has held on longest" {
-  expect offer("3a4 1a7 3b4 1b7 1c1 1c7", "1?2") == ("C", 4, 6)
+  expect offer(usual, "1?2") == ("C", 4, 6)
 }
 
 test "the offer goes by the ball and the pry" {
@@ -42,7 +42,7 @@ test "the offer goes by the mover's lead, and not by their score" {
 }
 
 test "of the hands that leave the best lead, the one that has held on longest is offered" {
-  expect offer("3a4 1a7 3b4 1b7 1c1 1c7", "1?1") == ("A", 3, 6)
+  expect offer(usual, "1?1") == ("A", 3, 6)
   expect offer("3b2 2a6 2c3 2c4 3a5 1b1", "1?7") == ("B", 3, 3)
   expect offer("3b2 2a6 2c3 2c4 3a5 1b1", "1?2") == ("C", 4, 3)
 }

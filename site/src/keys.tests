@@ -1,5 +1,5 @@
 import test_tabs { BrowserTab, wait }
-import ./driving { gauges, open_after, open_for_two, scores, wait_for_calm }
+import ./driving { gauges, open_after, open_for_two, scores, shrink_for_speed, wait_for_calm }
 import ./saving { saved_moves }
 
 with test_tabs
@@ -61,7 +61,7 @@ test "however long a key is held, it makes or takes back no more than a single p
   all_keys: List<Text> = commands.map(command => "{command.keys}") + ["enter", "space"]
   key = all_keys[each(0..all_keys.size)]
   tab = open_after("1a1 1a7 1b1 1b7")
-  tab.resize(390, 760)
+  shrink_for_speed(tab)
   tab.press("left")
   hold(tab, key)
   expect saved_moves(tab).size == match key {

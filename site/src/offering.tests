@@ -1,14 +1,11 @@
 // The hand that the page offers to someone who hasn't picked one.
 import test_tabs { BrowserTab, css, wait }
 import ./driving { gauges, marked, open_after, open_on_phone, open_page, scores, wait_for_calm }
-import ./notation { moves }
+import ./notation { moves, usual }
 import ./opponent { crossroads }
 import ./saving { saved_moves }
 
 with test_tabs
-
-// Coral's hands A and B hold a deep stack in column 4, and C holds a single ball in column 1.
-const deep_stack = "3a4 1a7 3b4 1b7 1c1 1c7"
 
 // With a small ball in column 3, Coral's best hand is C, and with a large one it's A.
 const fragile = "1a6 1c7 3c4 3a4 3b2 2b5"
@@ -21,7 +18,7 @@ fn offer(tab: BrowserTab) -> Text {
 
 test "the offer keeps the deep stack, and follows the column" {
   set_time_limit(120s)
-  tab = open_after(deep_stack, rival: each("friend", "paddler"))
+  tab = open_after(usual, rival: each("friend", "paddler"))
   tab.hover("Column 2")
   expect offer(tab) == "C for 4 and 6"
   expect gauges(tab)[..4] == ["1 / 0", "1 / 5", "0 / 0", "6 / 10"]
@@ -29,7 +26,7 @@ test "the offer keeps the deep stack, and follows the column" {
   expect offer(tab) == "A for 3 and 6"
   tab.hover("Column 2")
   tab.click("Column 2")
-  expect saved_moves(tab) == moves("{deep_stack} 1c2")
+  expect saved_moves(tab) == moves("{usual} 1c2")
 }
 
 test "a free hand is offered, though letting go would gain, and the other can still be picked" {
@@ -47,7 +44,7 @@ test "a free hand is offered, though letting go would gain, and the other can st
 
 test "the canvas lifts the offered hand from its column" {
   set_time_limit(120s)
-  tab = open_after(deep_stack)
+  tab = open_after(usual)
   expect has_glove_on_first_column(tab)
   tab.hover("Column 2")
   expect not has_glove_on_first_column(tab)
@@ -67,7 +64,7 @@ fn has_glove_on_first_column(tab: BrowserTab) -> Bool {
 }
 
 test "a picked hand stays, whatever it costs and even where it can't push" {
-  tab = open_after(deep_stack)
+  tab = open_after(usual)
   tab.click("Hand A")
   tab.hover("Column 2")
   expect offer(tab) == "A for 2 and 6"
@@ -78,7 +75,7 @@ test "a picked hand stays, whatever it costs and even where it can't push" {
   // One ball from the abandoned stack slides under the new one.
   expect offer(tab) == "A for 4 and 6"
   tab.click("Column 4")
-  expect marked(tab) == "A" and saved_moves(tab) == moves(deep_stack)
+  expect marked(tab) == "A" and saved_moves(tab) == moves(usual)
   expect tab.is_visible("Hand A is busy holding this column. Pick another hand.")
 }
 
@@ -159,7 +156,7 @@ test "with no column aimed at, or equal leads, the hand that has held on longest
 }
 
 test "while no hand may make the push, leads don't count" {
-  tab = open_after(deep_stack)
+  tab = open_after(usual)
   tab.hover("Column 2")
   tab.press("p")
   expect marked(tab) == "A"

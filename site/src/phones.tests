@@ -1,12 +1,10 @@
 // What a tap does has to show without scrolling, even on a short screen.
 import test_tabs { BoundingBox, BrowserTab, css }
 import ./driving { open_on_phone }
-import ./notation { moves }
+import ./notation { moves, usual }
 import ./saving { saved_moves }
 
 with test_tabs
-
-const usual = "3a4 1a7 3b4 1b7 1c1 1c7"
 
 const tap_again = "Tap the column again to push"
 

@@ -1,14 +1,13 @@
 // A player's ball, hand and Pry switch stay as they chose them.
-import json
 import random
 import test_tabs { BrowserTab, css, wait }
-import ./driving { marked, open_after, open_page, start_game, wait_for_calm }
+import ./driving { marked, open_after, open_page, shrink_for_speed, start_game, wait_for_calm }
 import ./duel { Duel }
 import ./keys
-import ./notation { moves }
+import ./notation { moves, usual }
 import ./opponent { Opponent }
 import ./pieces { BallSize, Hand, Player, letter_of }
-import ./saving { saved_moves }
+import ./saving { saved_moves, store_game }
 
 with test_tabs
 
@@ -49,10 +48,10 @@ test "a tab that hears late keeps its pick just if nothing but the rival's push 
     ("1a1 1a7 1b2", "plum", "2b"),
   )
   tab = open_after("1a1 1a7", rival: "paddler")
-  change_elsewhere(tab, "1a1 1a7 1b2")
+  store_game(tab, "1a1 1a7 1b2", rival: "paddler")
   for key in ["m", "a", "p"] { tab.press(key) }
-  if each(false, true) { change_elsewhere(tab, "1a1 1a7 1b2 1b5") }
-  change_elsewhere(tab, later, first: first)
+  if each(false, true) { store_game(tab, "1a1 1a7 1b2 1b5", rival: "paddler") }
+  store_game(tab, later, rival: "paddler", first: first)
   expect picker(tab) == expected
 }
 
@@ -61,22 +60,10 @@ test "it's the same for a tab that only finds out as it goes to answer" {
   (later, expected) = each(("1a1 1a7 1b2 1b6", "2a!"), ("1a1 1a7", "2b"))
   tab = open_after("1a1 1a7 1b2", rival: "paddler")
   for key in ["m", "a", "p"] { tab.press(key) }
-  change_elsewhere(tab, later, is_heard: false)
+  store_game(tab, later, rival: "paddler", is_heard: false)
   wait_for_calm(tab)
   expect saved_moves(tab) == moves(later) and picker(tab) == expected
 }
-
-fn change_elsewhere(tab: BrowserTab, words: Str, first: Str = "coral", is_heard: Bool = true) {
-  made = json.encode(moves(words))
-  tab.store(
-    :local,
-    "duel",
-    "\{\"opponent\":\"paddler\",\"first\":\"{first}\",\"moves\":{made}}",
-    is_heard: is_heard,
-  )
-}
-
-const usual = "3a4 1a7 3b4 1b7 1c1 1c7"
 
 test "a late Hint doesn't swap a hand that was picked after it, but the next Hint does" {
   set_time_limit(120s)
@@ -95,7 +82,7 @@ test "a late Hint doesn't swap a hand that was picked after it, but the next Hin
 test "whatever is done while Hint thinks, a choice stands, and mere aiming lets the Hint through" {
   set_time_limit(120s)
   tab = open_after(usual)
-  tab.resize(390, 760)
+  shrink_for_speed(tab)
   for command in keys.commands.filter(command => command.id != :undo) {
     ask_after_a_pick(tab)
     tab.press("{command.keys}")
@@ -158,7 +145,7 @@ test "in any run of play in two tabs, a pick goes only at its owner's push, Esca
   rival = each(Opponent.friend, :paddler)
   var rng = random.new(each(0..2))
   tabs = [open_after("1a4 1a4", rival: rival.name), open_page()]
-  for tab in tabs { tab.resize(390, 760) }
+  for tab in tabs { shrink_for_speed(tab) }
   var choices = [[Choice {}; 2]; 2]
   var deeds = [Deed.push, :push, :push, :push, :undo, :new_game, :escape, :read_rules]
   rng.shuffle(edit deeds)

@@ -1,6 +1,8 @@
 // The Pry switch, and the counts of pries.
-import test_tabs { BrowserTab, css, open_blank_tab, wait }
-import ./driving { gauges, open_after, open_page, pries, push, scores, start_game, wait_for_calm }
+import test_tabs { BrowserTab, css, wait }
+import ./driving {
+  gauges, open_after, open_on_phone, open_page, pries, push, scores, start_game, wait_for_calm,
+}
 import ./notation { moves, seesaw }
 import ./opponent { crossroads }
 import ./saving { saved_moves }
@@ -47,12 +49,7 @@ test "a pry with no hand to take is refused, and costs nothing" {
 }
 
 test "a finger can switch Pry on between its two taps" {
-  tab = open_blank_tab()
-  tab.add_touch_screen()
-  tab.visit("/")
-  tab.set_frame_rate(2)
-  start_game(tab, "Friend")
-  push(tab, "1a4")
+  tab = open_on_phone("1a4")
   for target in ["Column 4", "Pry", "Column 4"] { tab.tap(target) }
   expect saved_moves(tab) == moves("1a4 1a4!")
 }

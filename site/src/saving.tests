@@ -1,5 +1,7 @@
 import test_tabs { BrowserTab, css }
-import ./driving { accounts, open_for_two, open_page, painted, pries, push, scores, wait_for_calm }
+import ./driving {
+  accounts, open_after, open_for_two, open_page, painted, pries, push, scores, wait_for_calm,
+}
 import ./notation
 
 with test_tabs
@@ -10,9 +12,23 @@ fn save_of(tab: BrowserTab) -> SavedDuel {
 
 pub fn saved_moves(tab: BrowserTab) -> List<Move> { save_of(tab).moves }
 
-// Takes the game to another position, and keeps its opponent.
-pub fn reload_with(tab: BrowserTab, moves: [Move]) {
-  tab.store(:local, "duel", json.encode(SavedDuel { ..save_of(tab), moves }))
+// Writes the save as another tab would. The JSON is spelled out, so that a change of format shows.
+pub fn store_game(
+  tab: BrowserTab,
+  words: Str,
+  rival: Str = "friend",
+  first: Str = "coral",
+  is_heard: Bool = true,
+) {
+  made = json.encode(notation.moves(words))
+  save = "\{\"opponent\":\"{rival}\",\"first\":\"{first}\",\"moves\":{made}}"
+  tab.store(:local, "duel", save, is_heard: is_heard)
+}
+
+// Takes the game to another position, and keeps its opponent and its starter.
+pub fn reload_with(tab: BrowserTab, words: Str) {
+  setup = save_of(tab)
+  store_game(tab, words, rival: setup.opponent.name, first: setup.first.name)
   tab.reload()
 }
 
@@ -69,11 +85,15 @@ test "a save that can't be read gives a new game" {
   expect saved_moves(tab).size == 1
 }
 
-test "a save is followed only as far as its moves are legal" {
+test "a save that names no starter was started by Coral" {
   tab = open_page()
-  moves = List.filled(4, Move { size: :small, hand: 0, column: 0 })
-  tab.store(:local, "duel", json.encode(SavedDuel { opponent: :friend, moves }))
+  tab.store(:local, "duel", `{"opponent":"friend","moves":[{"size":"small","hand":0,"column":3}]}`)
   tab.reload()
+  expect scores(tab) == ["1", "0"] and tab.is_visible("Plum’s turn")
+}
+
+test "a save is followed only as far as its moves are legal" {
+  tab = open_after("1a1 1a1 1a1 1a1")
   expect scores(tab) == ["2", "1"] and tab.texts(css(".round b")) == ["2"]
   tab.click("Column 4")
   expect saved_moves(tab).size == 3
@@ -97,9 +117,9 @@ test "a tab with moves that it couldn't save plays on, and leaves another tab's 
   tab.set_storage_full(true)
   push(tab, "3a2 1a2")
   tab.set_storage_full(false)
-  other = SavedDuel { opponent: :friend, moves: [Move { size: :small, hand: 0, column: 6 }] }
-  tab.store(:local, "duel", json.encode(other))
+  store_game(tab, "1a7")
   push(tab, "2b2")
-  expect scores(tab) == ["4", "2"] and save_of(tab) == other
+  expect scores(tab) == ["4", "2"]
+  expect save_of(tab) == SavedDuel { opponent: :friend, moves: notation.moves("1a7") }
   expect tab.is_visible("Your changes couldn't be saved on this device.")
 }

@@ -1,5 +1,7 @@
 import test_tabs { css, wait }
-import ./driving { accounts, gauges, open_page, push, scores, start_game, take_hint, wait_for_calm }
+import ./driving {
+  accounts, gauges, open_page, push, scores, shrink_for_speed, start_game, take_hint, wait_for_calm,
+}
 import ./game { Game }
 
 with test_tabs
@@ -64,7 +66,7 @@ test "undo takes back a push and the page's answer, however far they've got" {
 test "a whole game can be played against the page" {
   set_time_limit(180s)
   tab = open_page()
-  tab.resize(390, 760)
+  shrink_for_speed(tab)
   start_game(tab, "Lifeguard")
   for round in 1..=12 {
     expect tab.texts(css(".round b")) == ["{round}"]

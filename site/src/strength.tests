@@ -1,7 +1,6 @@
 // The page has to ask the search for the right foresight, both for its own moves and for hints.
 import test_tabs { wait }
 import ./driving { open_after, open_for_two, start_game, take_hint, wait_for_calm }
-import ./notation { moves }
 import ./opponent { Opponent, best_at_crossroads, crossroads }
 import ./saving { reload_with, saved_moves }
 
@@ -15,7 +14,7 @@ test "the page plays at the strength that was picked" {
   (rival, foresight) = foresights[each(0..3)]
   tab = open_for_two()
   start_game(tab, rival.label)
-  reload_with(tab, moves(crossroads))
+  reload_with(tab, crossroads)
   wait_for_calm(tab)
   expect best_at_crossroads(foresight).has(saved_moves(tab)[11])
 }

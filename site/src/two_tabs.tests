@@ -1,10 +1,9 @@
 // Every tab shows the same game, and it can be played in any of them.
-import json
 import random
 import test_tabs { BrowserTab, becomes_true, css, wait }
 import ./driving { gauges, open_after, open_page, push, scores, start_game, wait_for_calm }
 import ./notation { moves }
-import ./saving { saved_moves }
+import ./saving { saved_moves, store_game }
 
 with test_tabs
 
@@ -71,13 +70,8 @@ test "if that tab is closed first, the page answers in the other" {
 test "a tab that hasn't yet heard of a change catches up, and doesn't save over it" {
   set_time_limit(120s)
   tab = open_after("1a4")
-  newer = moves("1a4 3a1 2b1")
-  tab.store(
-    :local,
-    "duel",
-    "\{\"opponent\":\"friend\",\"moves\":{json.encode(newer)}}",
-    is_heard: false,
-  )
+  newer = "1a4 3a1 2b1"
+  store_game(tab, newer, is_heard: false)
   match each(Deed.push, :undo, :new_game, :reload) {
     :push => tab.click("Column 7")
     :undo => tab.click("Undo")
@@ -85,7 +79,7 @@ test "a tab that hasn't yet heard of a change catches up, and doesn't save over 
     :reload => tab.reload()
   }
 
-  expect saved_moves(tab) == newer and scores(tab) == ["2", "2"]
+  expect saved_moves(tab) == moves(newer) and scores(tab) == ["2", "2"]
 }
 
 test "Undo in a tab that was left open takes back one push, and not the game played since" {
