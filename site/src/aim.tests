@@ -1,8 +1,10 @@
 import test_tabs { BrowserTab, css, wait }
+import ./canvas { is_pink, painted, tinted_columns }
 import ./driving {
-  accounts, gauges, open_after, open_for_two, open_on_phone, open_page, painted, push, scores,
+  accounts, gauges, marks, open_after, open_for_two, open_on_phone, open_page, picker, push, scores,
   shrink_for_speed, wait_for_calm,
 }
+import ./layout { Point }
 import ./opponent { crossroads }
 import ./saving { saved_moves }
 
@@ -20,13 +22,13 @@ test "pointing at a column foretells the whole chain, and the move bears it out"
   ]
   expect tab.texts(css(".swing")) == ["Coral 4 → 5", "Plum 3 → 2"]
   expect gauges(tab) == ["4 / 5", "6 / 5", "4 / 0", "0 / 0", "1 / 5", "0 / 0", "2 / 10"]
-  expect marked_columns(tab) == [2, 3]
+  expect tinted_columns(tab) == [2, 3]
   expect scores(tab) == ["4", "3"]
 
   tab.click("Column 7")
   wait_for_calm(tab)
   expect scores(tab) == ["5", "2"] and painted(tab, 1) == [:plum, :coral]
-  expect marked_columns(tab) == []
+  expect tinted_columns(tab) == []
 }
 
 test "a squeeze is foretold with the chain that follows it, and the move bears it out" {
@@ -55,37 +57,13 @@ test "the canvas marks the pried hand and the way of the squeezed ball" {
   tab.click("Hand C")
 
   // These are halfway along the arrows from column 4 toward Plum, and to row 2 of column 5.
-  pry = (43.5, -43.0)
-  squeeze = (65.0, 209.5)
-  expect not is_pink(tab, pry) and not is_pink(tab, squeeze)
+  pry = Point(43.5, -43.0)
+  squeeze = Point(65.0, 209.5)
+  expect not is_pink(tab, 4, pry) and not is_pink(tab, 4, squeeze)
   tab.hover("Column 4")
-  expect not is_pink(tab, pry) and is_pink(tab, squeeze)
+  expect not is_pink(tab, 4, pry) and is_pink(tab, 4, squeeze)
   tab.press("p")
-  expect is_pink(tab, pry) and is_pink(tab, squeeze)
-}
-
-// The spot is in the units of layout.stet.
-fn is_pink(tab: BrowserTab, spot: (F64, F64)) -> Bool {
-  wait(1s)
-  canvas = tab.bounding_box(css("canvas"))
-  unit = tab.bounding_box("Column 4").width / 88.0
-  color = tab.color_at(
-    css("canvas"),
-    canvas.width / 2.0 + spot.0 * unit,
-    canvas.height - (400.0 - spot.1) * unit,
-  )
-  color.r > 240 and 140 < color.g < 170 and color.b > 200
-}
-
-// The columns that the canvas has tinted yellow.
-fn marked_columns(tab: BrowserTab) -> List<Int> {
-  wait(1s)
-  canvas = tab.bounding_box(css("canvas"))
-  [1, 2, 3, 4, 5, 6, 7].filter(number => {
-    button = tab.bounding_box("Column {number}")
-    tab.color_at(css("canvas"), button.x + button.width / 2.0, canvas.height - button.width * 1.1).r
-      > 120
-  })
+  expect is_pink(tab, 4, pry) and is_pink(tab, 4, squeeze)
 }
 
 test "the forecast goes when the pointer leaves the pool" {
@@ -226,12 +204,10 @@ test "whatever is picked during a push is kept for the player whose picker was s
   tab.click("Hand {letter}")
   wait_for_calm(tab)
   if tab.is_visible("Plum’s turn") {
-    expect is_picked(tab, "Small ball") and is_picked(tab, "Hand B")
+    expect picker(tab) == marks("1b")
     tab.click("Column 5")
     wait_for_calm(tab)
   }
 
-  expect is_picked(tab, "{ball} ball") and is_picked(tab, "Hand {letter}")
+  expect picker(tab).ball == ball and picker(tab).hand == letter
 }
-
-fn is_picked(tab: BrowserTab, label: Str) -> Bool { tab.attribute(label, "aria-pressed") == "true" }

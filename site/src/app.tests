@@ -1,5 +1,6 @@
 import test_tabs { css, wait }
-import ./driving { accounts, gauges, open_for_two, open_page, painted, push, scores }
+import ./canvas { painted }
+import ./driving { accounts, gauges, open_for_two, open_page, picker, push, scores }
 
 with test_tabs
 
@@ -33,7 +34,7 @@ test "once a size runs out, another is picked" {
   set_time_limit(120s)
   tab = open_for_two()
   push(tab, "3a1 3a7 3b2 3b6 3c3 3c5")
-  expect tab.is_disabled("Large ball") and tab.attribute("Small ball", "aria-pressed") == "true"
+  expect tab.is_disabled("Large ball") and picker(tab).ball == "Small"
 }
 
 test "a chain plays out one escape at a time, and takes no move meanwhile" {

@@ -1,7 +1,7 @@
 // Steps and questions that the page tests share.
 import test_tabs { BrowserTab, css, open_blank_tab, open_tab, role, wait }
 import ./notation { moves }
-import ./pieces { Player, letter_of }
+import ./pieces { letter_of }
 import ./saving { store_game }
 
 // Every frame has to be painted, so the tests ask for few of them.
@@ -78,37 +78,23 @@ pub fn accounts(tab: BrowserTab) -> List<Text> { tab.texts(css(".account")) }
 pub fn pries(tab: BrowserTab) -> List<Text> { tab.texts(css(".pries")) }
 pub fn gauges(tab: BrowserTab) -> List<Text> { tab.texts(css(".figures")) }
 
-// The letter of the hand that's marked, if any.
-pub fn marked(tab: BrowserTab) -> Text {
-  ["A", "B", "C"]
-    .filter(letter => tab.attribute("Hand {letter}", "aria-pressed") == "true")
-    .join("")
-}
+// What's marked in the picker, as in "Medium", "B" and true. With no hand marked, `hand` is empty.
+pub data Marks { ball: Text, hand: Text, pries: Bool }
 
-// Whose balls the canvas shows in a column, from the surface down, going by their colors.
-pub fn painted(tab: BrowserTab, column: Int) -> List<Player> {
-  wait(1s)
-  canvas = tab.bounding_box(css("canvas"))
-  button = tab.bounding_box("Column {column}")
-  unit = button.width / 88.0
-  rows = [0.0, 1.0, 2.0, 3.0, 4.0].map(row => {
-    y = canvas.height - (363.0 - 62.0 * row) * unit
-    owner_around(tab, button.x - canvas.x + 44.0 * unit, y, 17.0 * unit)
-  })
-
-  owners = rows.filter_map(owner => owner)
-  expect rows[..owners.size].all(owner => owner is not none)
-  owners
-}
-
-// It takes several samples, since any one may fall on a stripe.
-fn owner_around(tab: BrowserTab, x: F64, y: F64, radius: F64) -> Player? {
-  for angle in [0.0, 0.7, 1.4, 2.1, 2.8] {
-    color = tab.color_at(css("canvas"), x + radius * angle.cos(), y + radius * angle.sin())
-    if color.r > color.g + 30 and color.g < 130 {
-      return if color.r > color.b { :coral } else { :plum }
-    }
+pub fn picker(tab: BrowserTab) -> Marks {
+  Marks {
+    ball: ["Small", "Medium", "Large"].filter(size => is_pressed(tab, "{size} ball")).join(""),
+    hand: ["A", "B", "C"].filter(letter => is_pressed(tab, "Hand {letter}")).join(""),
+    pries: tab.attribute("Pry", "aria-checked") == "true",
   }
+}
 
-  none
+fn is_pressed(tab: BrowserTab, label: Str) -> Bool {
+  tab.attribute(label, "aria-pressed") == "true"
+}
+
+// The marks are written like a move with no column, as in "2b!".
+pub fn marks(word: Str) -> Marks {
+  written = notation.move("{word.first_bytes(2)}1")
+  Marks { ball: written.size.label, hand: letter_of(written.hand), pries: word.ends_with("!") }
 }

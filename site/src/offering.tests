@@ -1,6 +1,7 @@
 // The hand that the page offers to someone who hasn't picked one.
 import test_tabs { BrowserTab, css, wait }
-import ./driving { gauges, marked, open_after, open_on_phone, open_page, scores, wait_for_calm }
+import ./canvas { has_glove_on }
+import ./driving { gauges, open_after, open_on_phone, open_page, picker, scores, wait_for_calm }
 import ./notation { moves, usual }
 import ./opponent { crossroads }
 import ./saving { saved_moves }
@@ -12,8 +13,9 @@ const fragile = "1a6 1c7 3c4 3a4 3b2 2b5"
 
 // The marked hand, which the forecast has to name too, and Coral's and Plum's foretold scores.
 fn offer(tab: BrowserTab) -> Text {
-  expect tab.is_enabled("Push it") and tab.has_text(css(".push"), "’s hand {marked(tab)} ")
-  "{marked(tab)} for {tab.texts(css(".swing b")).join(" and ")}"
+  hand = picker(tab).hand
+  expect tab.is_enabled("Push it") and tab.has_text(css(".push"), "’s hand {hand} ")
+  "{hand} for {tab.texts(css(".swing b")).join(" and ")}"
 }
 
 test "the offer keeps the deep stack, and follows the column" {
@@ -45,22 +47,11 @@ test "a free hand is offered, though letting go would gain, and the other can st
 test "the canvas lifts the offered hand from its column" {
   set_time_limit(120s)
   tab = open_after(usual)
-  expect has_glove_on_first_column(tab)
+  expect has_glove_on(tab, 1)
   tab.hover("Column 2")
-  expect not has_glove_on_first_column(tab)
+  expect not has_glove_on(tab, 1)
   tab.press("a")
-  expect has_glove_on_first_column(tab)
-}
-
-// It samples the white of the glove, beside its letter.
-fn has_glove_on_first_column(tab: BrowserTab) -> Bool {
-  wait(1s)
-  canvas = tab.bounding_box(css("canvas"))
-  button = tab.bounding_box("Column 1")
-  unit = button.width / 88.0
-  color =
-    tab.color_at(css("canvas"), button.x - canvas.x + 34.0 * unit, canvas.height - 406.0 * unit)
-  (color.r, color.g, color.b) == (255, 253, 247)
+  expect has_glove_on(tab, 1)
 }
 
 test "a picked hand stays, whatever it costs and even where it can't push" {
@@ -75,7 +66,7 @@ test "a picked hand stays, whatever it costs and even where it can't push" {
   // One ball from the abandoned stack slides under the new one.
   expect offer(tab) == "A for 4 and 6"
   tab.click("Column 4")
-  expect marked(tab) == "A" and saved_moves(tab) == moves(usual)
+  expect picker(tab).hand == "A" and saved_moves(tab) == moves(usual)
   expect tab.is_visible("Hand A is busy holding this column. Pick another hand.")
 }
 
@@ -146,20 +137,20 @@ test "Plum's first tap brings up the offer, and the second makes that push for g
 
 test "with no column aimed at, or equal leads, the hand that has held on longest is marked" {
   tab = open_after("3b2 2a6 2c3 2c4 3a5 1b1")
-  expect marked(tab) == "B"
+  expect picker(tab).hand == "B"
   tab.hover("Column 7")
   expect offer(tab) == "B for 3 and 3"
   tab.hover("Column 2")
   expect offer(tab) == "C for 4 and 3"
   tab.hover(css("h1"))
-  expect marked(tab) == "B"
+  expect picker(tab).hand == "B"
 }
 
 test "while no hand may make the push, leads don't count" {
   tab = open_after(usual)
   tab.hover("Column 2")
   tab.press("p")
-  expect marked(tab) == "A"
+  expect picker(tab).hand == "A"
   expect tab.texts(css(".objection"))
     == ["Plum has no hand on this column. Switch Pry off, or pry in column 7."]
   tab.press("p")

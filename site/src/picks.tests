@@ -1,7 +1,9 @@
 // A player's ball, hand and Pry switch stay as they chose them.
 import random
 import test_tabs { BrowserTab, css, wait }
-import ./driving { marked, open_after, open_page, shrink_for_speed, start_game, wait_for_calm }
+import ./driving {
+  Marks, marks, open_after, open_page, picker, shrink_for_speed, start_game, wait_for_calm,
+}
 import ./duel { Duel }
 import ./keys
 import ./notation { moves, usual }
@@ -10,16 +12,6 @@ import ./pieces { BallSize, Hand, Player, letter_of }
 import ./saving { saved_moves, store_game }
 
 with test_tabs
-
-// The picker's ball, hand and switch, as in "1c!".
-fn picker(tab: BrowserTab) -> Text {
-  ball = BallSize.all.first_where(size => {
-    tab.attribute("{size.label} ball", "aria-pressed") == "true"
-  })
-
-  pry = if tab.attribute("Pry", "aria-checked") == "true" { "!" } else { "" }
-  "{ball?.lift else 0}{marked(tab).lower_ascii()}{pry}"
-}
 
 test "a pick in a second tab outlasts the page's answer, until Undo" {
   set_time_limit(120s)
@@ -31,9 +23,9 @@ test "a pick in a second tab outlasts the page's answer, until Undo" {
   for key in [hand, "p"] { second.press(key) }
   expect saved_moves(second).size == 5
   wait_for_calm(first)
-  expect second.is_visible("Your turn") and picker(second) == "1{hand}!"
+  expect second.is_visible("Your turn") and picker(second) == marks("1{hand}!")
   first.click("Undo")
-  expect picker(second) == "1c"
+  expect picker(second) == marks("1c")
 }
 
 // A frozen tab hears of several changes at once. And when two tabs answer together, one's push
@@ -52,7 +44,7 @@ test "a tab that hears late keeps its pick just if nothing but the rival's push 
   for key in ["m", "a", "p"] { tab.press(key) }
   if each(false, true) { store_game(tab, "1a1 1a7 1b2 1b5", rival: "paddler") }
   store_game(tab, later, rival: "paddler", first: first)
-  expect picker(tab) == expected
+  expect picker(tab) == marks(expected)
 }
 
 test "it's the same for a tab that only finds out as it goes to answer" {
@@ -62,7 +54,7 @@ test "it's the same for a tab that only finds out as it goes to answer" {
   for key in ["m", "a", "p"] { tab.press(key) }
   store_game(tab, later, rival: "paddler", is_heard: false)
   wait_for_calm(tab)
-  expect saved_moves(tab) == moves(later) and picker(tab) == expected
+  expect saved_moves(tab) == moves(later) and picker(tab) == marks(expected)
 }
 
 test "a late Hint doesn't swap a hand that was picked after it, but the next Hint does" {
@@ -71,11 +63,11 @@ test "a late Hint doesn't swap a hand that was picked after it, but the next Hin
   for key in ["h", "a"] { tab.press(key) }
   wait(10s)
   tab.hover("Column 2")
-  expect picker(tab) == "1a" and tab.texts(css(".swing b")) == ["2", "6"]
+  expect picker(tab) == marks("1a") and tab.texts(css(".swing b")) == ["2", "6"]
   tab.press("h")
   tab.hover("Column 3")
   wait(100ms)
-  expect picker(tab) == "1c" and tab.has_text(css(".push"), "into column 4")
+  expect picker(tab) == marks("1c") and tab.has_text(css(".push"), "into column 4")
 }
 
 // Hint would line up 1c4, which changes all three of "2b!".
@@ -102,14 +94,14 @@ test "whatever is done while Hint thinks, a choice stands, and mere aiming lets 
 
 fn ask_after_a_pick(tab: BrowserTab) {
   for key in ["escape", "m", "b"] { tab.press(key) }
-  if picker(tab) != "2b!" { tab.press("p") }
+  if picker(tab) != marks("2b!") { tab.press("p") }
   tab.press("h")
 }
 
 fn expect_outcome(tab: BrowserTab, is_choice: Bool) {
   chosen = picker(tab)
   wait(100ms)
-  expect chosen != "1c" and picker(tab) == if is_choice { chosen } else { "1c" }
+  expect chosen != marks("1c") and picker(tab) == if is_choice { chosen } else { marks("1c") }
 }
 
 test "a key that can pick nothing doesn't cancel a Hint" {
@@ -200,13 +192,12 @@ test "in any run of play in two tabs, a pick goes only at its owner's push, Esca
   }
 }
 
-fn Choice.shown(self, game: Duel) -> Text {
+fn Choice.shown(self, game: Duel) -> Marks {
   size: BallSize = if game.position.pool.stock(game.position.mover, @size) > 0 {
     @size
   } else {
     :small
   }
 
-  hand = letter_of(@hand else game.spare_hand(none)).lower_ascii()
-  "{size.lift}{hand}{if @pries { "!" } else { "" }}"
+  Marks { ball: size.label, hand: letter_of(@hand else game.spare_hand(none)), pries: @pries }
 }

@@ -1,15 +1,14 @@
 // The Pry switch, and the counts of pries.
 import test_tabs { BrowserTab, css, wait }
 import ./driving {
-  gauges, open_after, open_on_phone, open_page, pries, push, scores, start_game, wait_for_calm,
+  gauges, open_after, open_on_phone, open_page, picker, pries, push, scores, start_game,
+  wait_for_calm,
 }
 import ./notation { moves, seesaw }
 import ./opponent { crossroads }
 import ./saving { saved_moves }
 
 with test_tabs
-
-fn is_on(tab: BrowserTab) -> Bool { tab.attribute("Pry", "aria-checked") == "true" }
 
 fn note(tab: BrowserTab) -> Text { tab.texts(css(".pry small"))[0] }
 
@@ -20,7 +19,7 @@ test "a pry is foretold, made and given back by Undo" {
   tab.hover("Column 4")
   expect gauges(tab)[3] == "6 / 10" and tab.is_visible("Every column holds.")
   tab.press("p")
-  expect is_on(tab) and gauges(tab)[3] == "6 / 5" and pries(tab) == ["2 pries", "2 pries"]
+  expect picker(tab).pries and gauges(tab)[3] == "6 / 5" and pries(tab) == ["2 pries", "2 pries"]
   expect tab.texts(css(".swing, .rough, .commentary li")) == [
     "Coral 1 → 0",
     "Plum 0 → 0",
@@ -29,12 +28,14 @@ test "a pry is foretold, made and given back by Undo" {
   ]
 
   tab.click("Column 4")
-  expect not is_on(tab)
+  expect not picker(tab).pries
   wait_for_calm(tab)
-  expect not is_on(tab) and scores(tab) == ["0", "0"] and pries(tab) == ["2 pries", "1 pry"]
+  expect not picker(tab).pries and scores(tab) == ["0", "0"] and pries(tab) == ["2 pries", "1 pry"]
 
   tab.click("Undo")
-  expect not is_on(tab) and gauges(tab)[3] == "3 / 5" and pries(tab) == ["2 pries", "2 pries"]
+  expect not picker(tab).pries
+    and gauges(tab)[3] == "3 / 5"
+    and pries(tab) == ["2 pries", "2 pries"]
 }
 
 test "a pry with no hand to take is refused, and costs nothing" {
@@ -62,7 +63,7 @@ test "with no pry left the switch says so, after a reload and in another tab too
   for either in [tab, other] {
     either.press("p")
     expect pries(either) == ["2 pries", "0 pries"]
-    expect not is_on(either) and either.is_disabled("Pry") and note(either) == "None left"
+    expect not picker(either).pries and either.is_disabled("Pry") and note(either) == "None left"
   }
 
   push(other, "1c4")
@@ -74,7 +75,7 @@ test "the switch works in round 10, and then says that it's too late" {
   push(tab, "3a2!")
   tab.press("p")
   expect pries(tab) == ["2 pries", "1 pry"]
-  expect not is_on(tab) and tab.is_disabled("Pry") and note(tab) == "Not after round 10"
+  expect not picker(tab).pries and tab.is_disabled("Pry") and note(tab) == "Not after round 10"
 }
 
 test "the switch can't be turned on while a player's last pry or tenth push plays out" {
@@ -82,7 +83,7 @@ test "the switch can't be turned on while a player's last pry or tenth push play
   tab = open_after(words)
   for key in keys.words() { tab.press(key) }
   expect saved_moves(tab).size == moves(words).size + 1
-  expect not is_on(tab) and tab.is_disabled("Pry")
+  expect not picker(tab).pries and tab.is_disabled("Pry")
 }
 
 test "a switch that Coral turns on while the push plays out is Coral's alone" {
@@ -90,26 +91,26 @@ test "a switch that Coral turns on while the push plays out is Coral's alone" {
   tab.click("Column 3")
   tab.click("Pry")
   wait_for_calm(tab)
-  expect not is_on(tab)
+  expect not picker(tab).pries
   push(tab, "1b7")
-  expect is_on(tab)
+  expect picker(tab).pries
 }
 
 test "Undo and a new game turn the switch off, in whichever tab they're done" {
   set_time_limit(120s)
   tab = open_after("1a1 1a7", rival: "paddler")
   tab.click("Pry")
-  expect is_on(tab)
+  expect picker(tab).pries
   acting = if each(true, false) { tab } else { open_page() }
   if each(true, false) { acting.click("Undo") } else { start_game(acting, "Paddler") }
-  expect not is_on(tab)
+  expect not picker(tab).pries
 }
 
 test "Hint turns the switch on for a pry" {
   tab = open_after("3c2 3a4 2a2 2b4 2a4")
   tab.click("Hint")
   wait(100ms)
-  expect is_on(tab) and tab.attribute("Hand C", "aria-pressed") == "true"
+  expect picker(tab).pries and picker(tab).hand == "C"
   expect tab.has_text(css(".push"), "into column 2")
 }
 
@@ -118,7 +119,7 @@ test "Hint turns the switch off for a move that needs no pry" {
   tab.click("Pry")
   tab.click("Hint")
   wait(100ms)
-  expect not is_on(tab) and tab.is_enabled("Push it")
+  expect not picker(tab).pries and tab.is_enabled("Push it")
 }
 
 test "the page pries, says so, and gets its pry back on Undo" {

@@ -1,6 +1,7 @@
 import test_tabs { BrowserTab, css }
+import ./canvas { painted }
 import ./driving {
-  accounts, open_after, open_for_two, open_page, painted, pries, push, scores, wait_for_calm,
+  accounts, open_after, open_for_two, open_page, pries, push, scores, wait_for_calm,
 }
 import ./notation
 

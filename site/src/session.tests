@@ -1,6 +1,7 @@
 import test_tabs { css, wait }
 import ./driving {
-  accounts, gauges, open_page, push, scores, shrink_for_speed, start_game, take_hint, wait_for_calm,
+  accounts, gauges, open_page, picker, push, scores, shrink_for_speed, start_game, take_hint,
+  wait_for_calm,
 }
 import ./game { Game }
 
@@ -35,7 +36,7 @@ test "a new game gets nothing from a turn that it interrupts" {
   wait(10s)
   expect scores(tab) == ["0", "0"] and tab.is_visible("Your turn")
   expect gauges(tab).all(gauge => gauge == "0 / 0")
-  expect tab.attribute("Small ball", "aria-pressed") == "true"
+  expect picker(tab).ball == "Small"
 }
 
 test "canceling a new game keeps the old one and its opponent" {

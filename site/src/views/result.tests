@@ -1,5 +1,6 @@
 import test_tabs { css }
-import ../driving { accounts, open_after, painted, push, scores }
+import ../canvas { painted }
+import ../driving { accounts, open_after, push, scores }
 import ../notation { seesaw }
 import ../saving { saved_moves }
 
