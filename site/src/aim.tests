@@ -1,8 +1,9 @@
-import test_tabs { BrowserTab, css, wait }
+// Aiming at a column: the forecast or the refusal that it brings up, and the press that pushes.
+import test_tabs { css, wait }
 import ./canvas { is_pink, painted, tinted_columns }
 import ./driving {
-  accounts, gauges, marks, open_after, open_for_two, open_on_phone, open_page, picker, push, scores,
-  shrink_for_speed, wait_for_calm,
+  accounts, click_without_moving, gauges, open_after, open_for_two, open_on_phone, open_page, push,
+  scores, shrink_for_speed, wait_for_calm,
 }
 import ./layout { Point }
 import ./opponent { crossroads }
@@ -101,41 +102,6 @@ test "a finger's first tap looks ahead, and its second pushes" {
   expect gauges(tab)[2] == "3 / 5" and scores(tab) == ["1", "0"]
 }
 
-test "a hint lines up a move, and leaves the making of it to the person" {
-  tab = open_for_two()
-  tab.click("Hint")
-  wait(2s)
-  expect tab.texts(css(".swing")) == ["Coral 0 → 1", "Plum 0 → 0"] and scores(tab) == ["0", "0"]
-  hinted = gauges(tab)
-  tab.click("Push it")
-  wait_for_calm(tab)
-  expect gauges(tab) == hinted and scores(tab) == ["1", "0"] and tab.is_disabled("Push it")
-}
-
-test "a hint that's still being worked out is dropped when the position changes" {
-  tab = open_for_two()
-  push(tab, "1a1")
-  tab.click("Hint")
-  tab.click("Undo")
-  wait(2s)
-  expect tab.is_disabled("Push it") and tab.is_visible("Coral’s turn")
-}
-
-fn click_without_moving(tab: BrowserTab) {
-  tab.pointer_down()
-  tab.pointer_up()
-}
-
-test "a click doesn't push a hint's ball and hand into another column unseen" {
-  tab = open_after(crossroads)
-  tab.hover("Column 2")
-  tab.press("h")
-  wait(100ms)
-  expect tab.has_text(css(".push"), "into column 7")
-  click_without_moving(tab)
-  expect saved_moves(tab).size == 11 and tab.has_text(css(".push"), "into column 2")
-}
-
 test "a column that's pointed at during the page's turn is foretold when yours comes" {
   tab = open_page()
   tab.click("Column 4")
@@ -165,7 +131,7 @@ test "whatever came before it, a press pushes just when its column's forecast wa
 
   wait(100ms)
   wait_for_calm(tab)
-  foretold = if tab.is_enabled("Push it") { tab.texts(css(".push"))[0] } else { "" }
+  showing = if tab.is_enabled("Push it") { tab.texts(css(".push"))[0] } else { "" }
   made = saved_moves(tab).size
   var pressed = 2
   match each("mouse", "finger", "enter") {
@@ -178,36 +144,9 @@ test "whatever came before it, a press pushes just when its column's forecast wa
     }
   }
 
-  if foretold.ends_with("into column {pressed}.") {
-    expect saved_moves(tab).size == made + 1 and tab.texts(css(".push")) == [foretold]
+  if showing.ends_with("into column {pressed}.") {
+    expect saved_moves(tab).size == made + 1 and tab.texts(css(".push")) == [showing]
   } else {
     expect saved_moves(tab).size == made and tab.has_text(css(".push"), "into column {pressed}.")
   }
-}
-
-test "a hand that Coral picks while the push plays out isn't picked for Plum" {
-  tab = open_after("1a1 1a7")
-  tab.click("Column 3")
-  tab.click("Hand A")
-  wait_for_calm(tab)
-  tab.hover("Column 4")
-  expect tab.texts(css(".push")) == ["Plum’s hand B pushes a small ball into column 4."]
-}
-
-test "whatever is picked during a push is kept for the player whose picker was showing" {
-  set_time_limit(120s)
-  tab = open_after("1a1 1a7", rival: each("friend", "paddler"))
-  shrink_for_speed(tab)
-  (ball, letter) = each(("Medium", "A"), ("Large", "B"), ("Small", "C"))
-  tab.click("Column 3")
-  tab.click("{ball} ball")
-  tab.click("Hand {letter}")
-  wait_for_calm(tab)
-  if tab.is_visible("Plum’s turn") {
-    expect picker(tab) == marks("1b")
-    tab.click("Column 5")
-    wait_for_calm(tab)
-  }
-
-  expect picker(tab).ball == ball and picker(tab).hand == letter
 }

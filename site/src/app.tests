@@ -1,6 +1,6 @@
 import test_tabs { css, wait }
 import ./canvas { painted }
-import ./driving { accounts, gauges, open_for_two, open_page, picker, push, scores }
+import ./driving { accounts, gauges, open_for_two, open_page, push, scores }
 
 with test_tabs
 
@@ -28,13 +28,6 @@ test "a hand can't push into the column that it holds" {
   tab = open_for_two()
   push(tab, "1a1 1a7 1a1")
   expect scores(tab) == ["1", "1"]
-}
-
-test "once a size runs out, another is picked" {
-  set_time_limit(120s)
-  tab = open_for_two()
-  push(tab, "3a1 3a7 3b2 3b6 3c3 3c5")
-  expect tab.is_disabled("Large ball") and picker(tab).ball == "Small"
 }
 
 test "a chain plays out one escape at a time, and takes no move meanwhile" {

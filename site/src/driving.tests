@@ -58,6 +58,11 @@ pub fn push(tab: BrowserTab, words: Str) {
   }
 }
 
+pub fn click_without_moving(tab: BrowserTab) {
+  tab.pointer_down()
+  tab.pointer_up()
+}
+
 pub fn take_hint(tab: BrowserTab) {
   tab.click("Hint")
   wait(100ms)
@@ -97,4 +102,11 @@ fn is_pressed(tab: BrowserTab, label: Str) -> Bool {
 pub fn marks(word: Str) -> Marks {
   written = notation.move("{word.first_bytes(2)}1")
   Marks { ball: written.size.label, hand: letter_of(written.hand), pries: word.ends_with("!") }
+}
+
+// The marked hand, which the forecast has to name too, and Coral's and Plum's foretold scores.
+pub fn foretold(tab: BrowserTab) -> Text {
+  hand = picker(tab).hand
+  expect tab.is_enabled("Push it") and tab.has_text(css(".push"), "’s hand {hand} ")
+  "{hand} for {tab.texts(css(".swing b")).join(" and ")}"
 }

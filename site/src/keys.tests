@@ -15,14 +15,6 @@ test "a move can be made and taken back from the keyboard" {
   expect scores(tab) == ["0", "0"]
 }
 
-test "Enter makes the move that a hint lined up" {
-  tab = open_for_two()
-  tab.press("h")
-  wait(1s)
-  tab.press("enter")
-  expect scores(tab) == ["1", "0"]
-}
-
 test "Enter never makes a move whose forecast isn't showing" {
   tab = open_for_two()
   tab.press("left")

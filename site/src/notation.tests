@@ -37,6 +37,9 @@ fn spell_hold(held: Column?) -> Text {
 // of Plum's are on column 7, and it's Coral's turn.
 pub const usual = "3a4 1a7 3b4 1b7 1c1 1c7"
 
+// With a small ball in column 3, Coral's best hand is C, and with a large one it's A.
+pub const fragile = "1a6 1c7 3c4 3a4 3b2 2b5"
+
 // The first so many moves of a game in which each push abandons the last, so that it ends 1 to 1.
 pub fn seesaw(count: Size) -> Text {
   whole = "1a1 1a7 1a2 1a6 1a1 1a7 1a2 1a6 1a1 1a7 2a2 2a6 2a1 2a7 2a2 2a6 2a1 2a7 3a2 3a6 3a1 3a7 3a2 3a6"

@@ -1,31 +1,22 @@
 // The hand that the page offers to someone who hasn't picked one.
-import test_tabs { BrowserTab, css, wait }
+import test_tabs { css }
 import ./canvas { has_glove_on }
-import ./driving { gauges, open_after, open_on_phone, open_page, picker, scores, wait_for_calm }
-import ./notation { moves, usual }
-import ./opponent { crossroads }
+import ./driving {
+  foretold, gauges, open_after, open_on_phone, open_page, picker, scores, wait_for_calm,
+}
+import ./notation { fragile, moves, usual }
 import ./saving { saved_moves }
 
 with test_tabs
-
-// With a small ball in column 3, Coral's best hand is C, and with a large one it's A.
-const fragile = "1a6 1c7 3c4 3a4 3b2 2b5"
-
-// The marked hand, which the forecast has to name too, and Coral's and Plum's foretold scores.
-fn offer(tab: BrowserTab) -> Text {
-  hand = picker(tab).hand
-  expect tab.is_enabled("Push it") and tab.has_text(css(".push"), "’s hand {hand} ")
-  "{hand} for {tab.texts(css(".swing b")).join(" and ")}"
-}
 
 test "the offer keeps the deep stack, and follows the column" {
   set_time_limit(120s)
   tab = open_after(usual, rival: each("friend", "paddler"))
   tab.hover("Column 2")
-  expect offer(tab) == "C for 4 and 6"
+  expect foretold(tab) == "C for 4 and 6"
   expect gauges(tab)[..4] == ["1 / 0", "1 / 5", "0 / 0", "6 / 10"]
   tab.hover("Column 1")
-  expect offer(tab) == "A for 3 and 6"
+  expect foretold(tab) == "A for 3 and 6"
   tab.hover("Column 2")
   tab.click("Column 2")
   expect saved_moves(tab) == moves("{usual} 1c2")
@@ -39,9 +30,9 @@ test "a free hand is offered, though letting go would gain, and the other can st
   )
   tab = open_after(opening)
   tab.hover("Column {column}")
-  expect offer(tab) == free
+  expect foretold(tab) == free
   tab.press(key)
-  expect offer(tab) == gainful
+  expect foretold(tab) == gainful
 }
 
 test "the canvas lifts the offered hand from its column" {
@@ -54,50 +45,14 @@ test "the canvas lifts the offered hand from its column" {
   expect has_glove_on(tab, 1)
 }
 
-test "a picked hand stays, whatever it costs and even where it can't push" {
-  tab = open_after(usual)
-  tab.click("Hand A")
-  tab.hover("Column 2")
-  expect offer(tab) == "A for 2 and 6"
-  tab.press("m")
-  expect offer(tab) == "A for 2 and 6" and tab.has_text(css(".push"), "medium ball")
-  tab.hover("Column 3")
-
-  // One ball from the abandoned stack slides under the new one.
-  expect offer(tab) == "A for 4 and 6"
-  tab.click("Column 4")
-  expect picker(tab).hand == "A" and saved_moves(tab) == moves(usual)
-  expect tab.is_visible("Hand A is busy holding this column. Pick another hand.")
-}
-
-test "picking the hand that's on offer keeps it" {
-  tab = open_after(fragile)
-  tab.hover("Column 3")
-  for key in ["c", "l"] { tab.press(key) }
-  expect offer(tab) == "C for 1 and 2" and tab.count(css(".commentary li")) == 3
-}
-
-test "the hand that Hint lined up stays, though another would be offered" {
-  set_time_limit(120s)
-  tab = open_after(crossroads)
-  tab.press("h")
-  wait(100ms)
-  tab.hover("Column 3")
-  expect offer(tab).starts_with("B ")
-  tab.press("escape")
-  tab.hover("Column 2")
-  tab.hover("Column 3")
-  expect not offer(tab).starts_with("B ")
-}
-
 test "the offer follows the ball, and Enter pushes with the hand that's showing" {
   tab = open_after(fragile)
   for key in ["left", "left"] { tab.press(key) }
-  expect offer(tab) == "C for 5 and 2"
+  expect foretold(tab) == "C for 5 and 2"
   tab.press("l")
-  expect offer(tab) == "A for 4 and 3"
+  expect foretold(tab) == "A for 4 and 3"
   tab.press("s")
-  expect offer(tab) == "C for 5 and 2"
+  expect foretold(tab) == "C for 5 and 2"
   for key in ["l", "enter"] { tab.press(key) }
   expect saved_moves(tab) == moves("{fragile} 3a3")
 }
@@ -106,9 +61,9 @@ test "the offer follows the Pry switch, and the push keeps its hand when the swi
   opening = "3b4 3b4 1c5 3a5 1a2 3a3"
   tab = open_after(opening)
   tab.hover("Column 3")
-  expect offer(tab) == "B for 7 and 3"
+  expect foretold(tab) == "B for 7 and 3"
   tab.press("p")
-  expect offer(tab) == "C for 7 and 3"
+  expect foretold(tab) == "C for 7 and 3"
   tab.click("Column 3")
   expect saved_moves(tab) == moves("{opening} 1c3!")
 }
@@ -116,9 +71,9 @@ test "the offer follows the Pry switch, and the push keeps its hand when the swi
 test "the offer goes by the lead, and not by the pusher's score" {
   tab = open_after("2a6 2a6 3b2 3b5 3c5 3a2")
   tab.hover("Column 6")
-  expect offer(tab) == "B for 5 and 4"
+  expect foretold(tab) == "B for 5 and 4"
   tab.press("c")
-  expect offer(tab) == "C for 6 and 7"
+  expect foretold(tab) == "C for 6 and 7"
 }
 
 test "Plum's first tap brings up the offer, and the second makes that push for good" {
@@ -126,7 +81,7 @@ test "Plum's first tap brings up the offer, and the second makes that push for g
   opening = "1c2 3c4 3a2 2b2 2c1 2a5 3b3"
   tab = open_on_phone(opening)
   tab.tap("Column 3")
-  expect offer(tab) == "B for 2 and 3" and saved_moves(tab) == moves(opening)
+  expect foretold(tab) == "B for 2 and 3" and saved_moves(tab) == moves(opening)
   expect tab.texts(css(".commentary li b")).map(cause => cause.first_bytes(8))
     == ["Column 2", "Column 1"]
   tab.tap("Column 3")
@@ -139,9 +94,9 @@ test "with no column aimed at, or equal leads, the hand that has held on longest
   tab = open_after("3b2 2a6 2c3 2c4 3a5 1b1")
   expect picker(tab).hand == "B"
   tab.hover("Column 7")
-  expect offer(tab) == "B for 3 and 3"
+  expect foretold(tab) == "B for 3 and 3"
   tab.hover("Column 2")
-  expect offer(tab) == "C for 4 and 3"
+  expect foretold(tab) == "C for 4 and 3"
   tab.hover(css("h1"))
   expect picker(tab).hand == "B"
 }
@@ -154,7 +109,7 @@ test "while no hand may make the push, leads don't count" {
   expect tab.texts(css(".objection"))
     == ["Plum has no hand on this column. Switch Pry off, or pry in column 7."]
   tab.press("p")
-  expect offer(tab) == "C for 4 and 6"
+  expect foretold(tab) == "C for 4 and 6"
 }
 
 test "the rules say how the hand is offered" {

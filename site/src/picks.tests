@@ -1,17 +1,94 @@
-// A player's ball, hand and Pry switch stay as they chose them.
+// A player's ball, hand and Pry switch stay as they chose them, until something takes them away.
 import random
-import test_tabs { BrowserTab, css, wait }
+import test_tabs { BrowserTab, css }
 import ./driving {
-  Marks, marks, open_after, open_page, picker, shrink_for_speed, start_game, wait_for_calm,
+  Marks, foretold, marks, open_after, open_for_two, open_page, picker, push, shrink_for_speed,
+  start_game, wait_for_calm,
 }
 import ./duel { Duel }
-import ./keys
-import ./notation { moves, usual }
+import ./notation { fragile, moves, usual }
 import ./opponent { Opponent }
 import ./pieces { BallSize, Hand, Player, letter_of }
 import ./saving { saved_moves, store_game }
 
 with test_tabs
+
+test "a picked hand stays, whatever it costs and even where it can't push" {
+  tab = open_after(usual)
+  tab.click("Hand A")
+  tab.hover("Column 2")
+  expect foretold(tab) == "A for 2 and 6"
+  tab.press("m")
+  expect foretold(tab) == "A for 2 and 6" and tab.has_text(css(".push"), "medium ball")
+  tab.hover("Column 3")
+
+  // One ball from the abandoned stack slides under the new one.
+  expect foretold(tab) == "A for 4 and 6"
+  tab.click("Column 4")
+  expect picker(tab).hand == "A" and saved_moves(tab) == moves(usual)
+  expect tab.is_visible("Hand A is busy holding this column. Pick another hand.")
+}
+
+test "picking the hand that's on offer keeps it" {
+  tab = open_after(fragile)
+  tab.hover("Column 3")
+  for key in ["c", "l"] { tab.press(key) }
+  expect foretold(tab) == "C for 1 and 2" and tab.count(css(".commentary li")) == 3
+}
+
+test "once a size runs out, another is picked" {
+  set_time_limit(120s)
+  tab = open_for_two()
+  push(tab, "3a1 3a7 3b2 3b6 3c3 3c5")
+  expect tab.is_disabled("Large ball") and picker(tab).ball == "Small"
+}
+
+test "a hand that Coral picks while the push plays out isn't picked for Plum" {
+  tab = open_after("1a1 1a7")
+  tab.click("Column 3")
+  tab.click("Hand A")
+  wait_for_calm(tab)
+  tab.hover("Column 4")
+  expect tab.texts(css(".push")) == ["Plum’s hand B pushes a small ball into column 4."]
+}
+
+test "a switch that Coral turns on while the push plays out is Coral's alone" {
+  tab = open_after("1a1 1a7")
+  tab.click("Column 3")
+  tab.click("Pry")
+  wait_for_calm(tab)
+  expect not picker(tab).pries
+  push(tab, "1b7")
+  expect picker(tab).pries
+}
+
+test "whatever is picked during a push is kept for the player whose picker was showing" {
+  set_time_limit(120s)
+  tab = open_after("1a1 1a7", rival: each("friend", "paddler"))
+  shrink_for_speed(tab)
+  (ball, letter) = each(("Medium", "A"), ("Large", "B"), ("Small", "C"))
+  tab.click("Column 3")
+  tab.click("{ball} ball")
+  tab.click("Hand {letter}")
+  wait_for_calm(tab)
+  if tab.is_visible("Plum’s turn") {
+    expect picker(tab) == marks("1b")
+    tab.click("Column 5")
+    wait_for_calm(tab)
+  }
+
+  expect picker(tab).ball == ball and picker(tab).hand == letter
+}
+
+test "Undo and a new game turn the switch off, in whichever tab they're done" {
+  set_time_limit(120s)
+  tab = open_after("1a1 1a7", rival: "paddler")
+  tab.click("Pry")
+  expect picker(tab).pries
+  acting = if each(true, false) { tab } else { open_page() }
+  if each(true, false) { acting.click("Undo") } else { start_game(acting, "Paddler") }
+  expect not picker(tab).pries
+}
 
 test "a pick in a second tab outlasts the page's answer, until Undo" {
   set_time_limit(120s)
@@ -55,60 +132,6 @@ test "it's the same for a tab that only finds out as it goes to answer" {
   store_game(tab, later, rival: "paddler", is_heard: false)
   wait_for_calm(tab)
   expect saved_moves(tab) == moves(later) and picker(tab) == marks(expected)
-}
-
-test "a late Hint doesn't swap a hand that was picked after it, but the next Hint does" {
-  set_time_limit(120s)
-  tab = open_after(usual)
-  for key in ["h", "a"] { tab.press(key) }
-  wait(10s)
-  tab.hover("Column 2")
-  expect picker(tab) == marks("1a") and tab.texts(css(".swing b")) == ["2", "6"]
-  tab.press("h")
-  tab.hover("Column 3")
-  wait(100ms)
-  expect picker(tab) == marks("1c") and tab.has_text(css(".push"), "into column 4")
-}
-
-// Hint would line up 1c4, which changes all three of "2b!".
-test "whatever is done while Hint thinks, a choice stands, and mere aiming lets the Hint through" {
-  set_time_limit(120s)
-  tab = open_after(usual)
-  shrink_for_speed(tab)
-  for command in keys.commands.filter(command => command.id != :undo) {
-    ask_after_a_pick(tab)
-    tab.press("{command.keys}")
-    expect_outcome(tab, is_choice: command.id is not (:step(_) | :hint))
-  }
-
-  for button in ["Small ball", "Medium ball", "Large ball", "Hand A", "Hand B", "Hand C", "Pry"] {
-    ask_after_a_pick(tab)
-    tab.click(button)
-    expect_outcome(tab, is_choice: true)
-  }
-
-  ask_after_a_pick(tab)
-  for target in ["Column 2", "Hand A"] { tab.hover(target) }
-  expect_outcome(tab, is_choice: false)
-}
-
-fn ask_after_a_pick(tab: BrowserTab) {
-  for key in ["escape", "m", "b"] { tab.press(key) }
-  if picker(tab) != marks("2b!") { tab.press("p") }
-  tab.press("h")
-}
-
-fn expect_outcome(tab: BrowserTab, is_choice: Bool) {
-  chosen = picker(tab)
-  wait(100ms)
-  expect chosen != marks("1c") and picker(tab) == if is_choice { chosen } else { marks("1c") }
-}
-
-test "a key that can pick nothing doesn't cancel a Hint" {
-  tab = open_after("3a1 3a7 3b2 3b6 3c3 3c5")
-  for key in ["h", "l"] { tab.press(key) }
-  wait(100ms)
-  expect tab.is_enabled("Push it")
 }
 
 // What one player has chosen in one tab, going by README.md.

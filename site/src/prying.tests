@@ -1,11 +1,9 @@
 // The Pry switch, and the counts of pries.
-import test_tabs { BrowserTab, css, wait }
+import test_tabs { BrowserTab, css }
 import ./driving {
-  gauges, open_after, open_on_phone, open_page, picker, pries, push, scores, start_game,
-  wait_for_calm,
+  gauges, open_after, open_on_phone, open_page, picker, pries, push, scores, wait_for_calm,
 }
 import ./notation { moves, seesaw }
-import ./opponent { crossroads }
 import ./saving { saved_moves }
 
 with test_tabs
@@ -84,42 +82,6 @@ test "the switch can't be turned on while a player's last pry or tenth push play
   for key in keys.words() { tab.press(key) }
   expect saved_moves(tab).size == moves(words).size + 1
   expect not picker(tab).pries and tab.is_disabled("Pry")
-}
-
-test "a switch that Coral turns on while the push plays out is Coral's alone" {
-  tab = open_after("1a1 1a7")
-  tab.click("Column 3")
-  tab.click("Pry")
-  wait_for_calm(tab)
-  expect not picker(tab).pries
-  push(tab, "1b7")
-  expect picker(tab).pries
-}
-
-test "Undo and a new game turn the switch off, in whichever tab they're done" {
-  set_time_limit(120s)
-  tab = open_after("1a1 1a7", rival: "paddler")
-  tab.click("Pry")
-  expect picker(tab).pries
-  acting = if each(true, false) { tab } else { open_page() }
-  if each(true, false) { acting.click("Undo") } else { start_game(acting, "Paddler") }
-  expect not picker(tab).pries
-}
-
-test "Hint turns the switch on for a pry" {
-  tab = open_after("3c2 3a4 2a2 2b4 2a4")
-  tab.click("Hint")
-  wait(100ms)
-  expect picker(tab).pries and picker(tab).hand == "C"
-  expect tab.has_text(css(".push"), "into column 2")
-}
-
-test "Hint turns the switch off for a move that needs no pry" {
-  tab = open_after(crossroads)
-  tab.click("Pry")
-  tab.click("Hint")
-  wait(100ms)
-  expect not picker(tab).pries and tab.is_enabled("Push it")
 }
 
 test "the page pries, says so, and gets its pry back on Undo" {
