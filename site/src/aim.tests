@@ -1,9 +1,9 @@
 // Aiming at a column: the forecast or the refusal that it brings up, and the press that pushes.
-import test_tabs { css, wait }
+import test_tabs { BrowserTab, css, wait }
 import ./canvas { is_pink, painted, tinted_columns }
 import ./driving {
-  accounts, click_without_moving, gauges, open_after, open_for_two, open_on_phone, open_page, push,
-  scores, shrink_for_speed, wait_for_calm,
+  accounts, click_without_moving, foretold, gauges, open_after, open_for_two, open_on_phone,
+  open_page, push, scores, shrink_for_speed, wait_for_calm,
 }
 import ./layout { Point }
 import ./opponent { crossroads }
@@ -65,6 +65,39 @@ test "the canvas marks the pried hand and the way of the squeezed ball" {
   expect not is_pink(tab, 4, pry) and is_pink(tab, 4, squeeze)
   tab.press("p")
   expect is_pink(tab, 4, pry) and is_pink(tab, 4, squeeze)
+}
+
+// Each gauge's figures, after the color that its classes give it.
+fn colored_gauges(tab: BrowserTab) -> List<Text> {
+  [1, 2, 3, 4, 5].map(column => {
+    classes = tab.attribute(css("#column-{column} .gauge"), "class") else panic("there's no gauge")
+    (_, color) = [("over", "red"), ("tight", "amber"), ("idle", "gray")].first_where(
+      ((name, _)) => classes.contains(name)
+    ) else ("", "green")
+    "{color} {gauges(tab)[column - 1]}"
+  })
+}
+
+test "a gauge's color says how near its column is to escaping, in a forecast too" {
+  tab = open_after("3b4 3b4 1c5 3a5 1a2 3a3")
+  expect colored_gauges(tab)
+    == ["gray 0 / 0", "green 1 / 5", "green 3 / 5", "green 6 / 10", "amber 4 / 5"]
+  for key in ["l", "b"] { tab.press(key) }
+  tab.hover("Column 2")
+  expect foretold(tab) == "B for 8 and 1"
+  expect colored_gauges(tab)[1..4] == ["green 7 / 10", "red 6 / 5", "red 6 / 5"]
+}
+
+test "a screen reader is told what's in a column now, even while its gauge looks ahead" {
+  tab = open_after("3a4 2a4 1b4")
+  contents = "From the top: Coral small, Plum medium, Coral large. Lift 6, grip 15."
+  for column in 1..=7 {
+    expect tab.attribute("Column {column}", "aria-description")
+      == if column == 4 { contents } else { "Empty." }
+  }
+
+  tab.hover("Column 4")
+  expect tab.attribute("Column 4", "aria-description") == contents and gauges(tab)[3] == "7 / 20"
 }
 
 test "the forecast goes when the pointer leaves the pool" {

@@ -1,4 +1,4 @@
-import test_tabs { BrowserTab, wait }
+import test_tabs { BrowserTab, css, wait }
 import ./driving { gauges, open_after, open_for_two, scores, shrink_for_speed, wait_for_calm }
 import ./saving { saved_moves }
 
@@ -13,6 +13,16 @@ test "a move can be made and taken back from the keyboard" {
   expect gauges(tab)[4] == "3 / 5" and scores(tab) == ["1", "0"]
   tab.press("u")
   expect scores(tab) == ["0", "0"]
+}
+
+test "the arrows start in the middle, and wrap round at the walls" {
+  tab = open_for_two()
+  for (key, column) in [
+    ("right", 4), ("right", 5), ("right", 6), ("right", 7), ("right", 1), ("left", 7),
+  ] {
+    tab.press(key)
+    expect tab.has_text(css(".push"), "into column {column}.")
+  }
 }
 
 test "Enter never makes a move whose forecast isn't showing" {

@@ -49,6 +49,18 @@ test "a short phone shows why a pry is refused" {
   expect saved_moves(tab) == moves(usual) and not tab.is_visible(tap_again)
 }
 
+test "the caption shows only on a short screen whose panels are below the pool" {
+  set_time_limit(120s)
+  tab = open_on_phone(usual)
+  tab.resize(390, 832)
+  tab.tap("Column 2")
+  for part in [".caption", ".commentary"] { expect tab.texts(css("{part} b"))[..2] == ["4", "6"] }
+  for (width, height) in [(390, 844), (844, 390)] {
+    tab.resize(width, height)
+    expect tab.is_enabled("Push it") and not tab.is_visible(css(".caption"))
+  }
+}
+
 const phones: List<(Int, Int)> = [
   (320, 568), (375, 553), (390, 664), (390, 760), (430, 835), (568, 320), (667, 375), (844, 390),
 ]

@@ -36,11 +36,35 @@ test "picking the hand that's on offer keeps it" {
   expect foretold(tab) == "C for 1 and 2" and tab.count(css(".commentary li")) == 3
 }
 
+test "Escape drops the forecast and the hand, and keeps the ball and the switch" {
+  tab = open_after(usual)
+  for key in ["m", "a", "p"] { tab.press(key) }
+  tab.hover("Column 7")
+  expect foretold(tab) == "A for 2 and 9"
+  tab.press("escape")
+  expect tab.is_disabled("Push it") and picker(tab).ball == "Medium" and picker(tab).pries
+  for column in ["Column 6", "Column 7"] { tab.hover(column) }
+  expect foretold(tab) == "C for 4 and 9"
+}
+
 test "once a size runs out, another is picked" {
   set_time_limit(120s)
   tab = open_for_two()
   push(tab, "3a1 3a7 3b2 3b6 3c3 3c5")
   expect tab.is_disabled("Large ball") and picker(tab).ball == "Small"
+}
+
+test "a ball that has run out is still picked when Undo brings it back" {
+  set_time_limit(120s)
+  tab = open_after("3a1 1a7 3b2 1b6")
+  push(tab, "3c3 1c5")
+  expect picker(tab).ball == "Small"
+  for _ in 0..2 { tab.click("Undo") }
+  expect picker(tab).ball == "Large"
+}
+
+test "with no small ball left, the medium one is marked" {
+  expect picker(open_after("1a1 1a7 1b2 1b6 1c3 1c5 1a4 2a4 1b1 2b7")).ball == "Medium"
 }
 
 test "a hand that Coral picks while the push plays out isn't picked for Plum" {

@@ -47,6 +47,16 @@ test "a pry with no hand to take is refused, and costs nothing" {
   expect saved_moves(tab) == moves("3a4 3a5")
 }
 
+test "a player whose hands all hold the column is told where they could pry" {
+  tab = open_after("1a1 1a1 1b1 1b7 1c1 1c6")
+  tab.click("Pry")
+  tab.hover("Column 1")
+  expect tab.texts(css(".objection")) == [
+    "All three hands are busy holding this column. "
+      + "Switch Pry off and pick another column, or pry in column 6 or 7.",
+  ]
+}
+
 test "a finger can switch Pry on between its two taps" {
   tab = open_on_phone("1a4")
   for target in ["Column 4", "Pry", "Column 4"] { tab.tap(target) }

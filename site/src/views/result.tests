@@ -1,6 +1,6 @@
-import test_tabs { css }
+import test_tabs { css, wait }
 import ../canvas { painted }
-import ../driving { accounts, open_after, push, scores }
+import ../driving { accounts, foretold, open_after, picker, push, scores }
 import ../notation { seesaw }
 import ../saving { saved_moves }
 
@@ -19,6 +19,25 @@ test "the deeper collection wins once the twelfth round is over" {
   expect accounts(tab) == ["0 left · 5 under · 7 flown", "0 left · 7 under · 5 flown"]
   tab.click("Column 6")
   expect scores(tab) == ["11", "21"]
+}
+
+test "Hint works for the last push, and after it no key but U does anything" {
+  tab = open_after(all_but_the_last)
+  tab.press("h")
+  wait(100ms)
+  expect foretold(tab) == "C for 11 and 22"
+  expect tab.has_text(css(".push"), "a medium ball into column 4.")
+  push(tab, "2c1")
+  words = tab.texts(css(".commentary"))
+  for key in ["h", "p", "left", "enter"] {
+    tab.press(key)
+    wait(100ms)
+    expect scores(tab) == ["11", "21"] and saved_moves(tab).size == 24
+    expect tab.is_visible("The last push") and tab.texts(css(".commentary")) == words
+  }
+
+  tab.press("u")
+  expect tab.is_visible("Plum’s turn") and not picker(tab).pries
 }
 
 test "the chart follows each score" {
