@@ -1,15 +1,12 @@
 // The move that a person is putting together: a ball, a hand, a column and perhaps a pry.
 import ./game { Turn }
+import ./picks { Pick }
 import ./pieces { BallSize, Column, Hand, Player }
 import ./pool { Move }
 import ./session
 import ./sounds
 import ./story
 
-data Pick { size: BallSize = :small, hand: Hand? = none, pries: Bool = false }
-
-// Each player has their own, since friends share the picker.
-var picks = [Pick {}; 2]
 pub var column: Column? = none
 
 // Whose balls and hands are on offer. While the page takes its turn, they're still the person's.
@@ -19,7 +16,7 @@ pub live player = if session.current.opponent == :friend {
   Player.coral
 }
 
-live picked = @picks[Int(@player)]
+live picked = picks.of(@player)
 
 pub live size = if is_in_stock(@picked.size) {
   @picked.size
@@ -77,7 +74,7 @@ fn is_in_stock(wanted: BallSize) -> Bool { session.shown_pool.stock(@player, wan
 // The later choice wins, so this cancels a hint that hasn't arrived.
 fn choose(pick: Pick) {
   hint.stop()
-  @picks[Int(@player)] = pick
+  picks.set(@player, pick)
 }
 
 pub fn pick_size(wanted: BallSize) {
@@ -100,11 +97,11 @@ pub fn focus_on(target: Column) {
 }
 
 // The only move that can be made is the one whose forecast is showing.
-pub fn commit() {
+pub fn push_as_foretold() {
   turn = @forecast else return
   sounds.wake()
-  look_away()
-  clear_pick(@player)
+  stop_aiming()
+  picks.after_push(@player)
   session.play(turn.move)
 }
 
@@ -116,22 +113,17 @@ pub action hint() {
 
   if not session.can_move { return }
   best = await session.move_of(:lifeguard) else return
-  @picks[Int(@player)] = Pick { size: best.size, hand: best.hand, pries: best.pries }
+  picks.set(@player, Pick { size: best.size, hand: best.hand, pries: best.pries })
   focus_on(best.column)
 }
 
-pub fn look_away() {
+// Drops the column, and a hint that hasn't arrived. The whole pick stays.
+pub fn stop_aiming() {
   hint.stop()
   @column = none
 }
 
-pub fn put_down() {
-  look_away()
-  @picks[Int(@player)].hand = none
+pub fn stop_aiming_and_unpick_hand() {
+  stop_aiming()
+  picks.after_escape_key(@player)
 }
-
-// After a push or an Undo, a hand may no longer hold what it did when it was picked, and a pry may
-// no longer be wanted. The ball stays picked, since a player often wants another like it.
-pub fn clear_pick(owner: Player) { @picks[Int(owner)] = Pick { size: @picks[Int(owner)].size } }
-
-pub fn forget_picks() { @picks = [Pick {}; 2] }

@@ -152,29 +152,6 @@ pub fn Duel.take_back(edit self) {
   @turns.truncate(last)
 }
 
-// Whether a pick that a person made in the `earlier` duel still stands, now that it has become this
-// one. It does if nothing has happened but their rival's push.
-pub fn Duel.keeps_pick(self, person: Player, earlier: Duel) -> Bool {
-  spec is_same_game = @opponent == earlier.opponent and @first == earlier.first
-
-  // A rival's push never clears it, and their own always does.
-  claim if is_same_game and @is_person(person) and @turns.last() is some(turn) {
-    if @turns[..@turns.size - 1] == earlier.turns { result == (turn.before.mover != person) }
-  }
-
-  // So do Undo and a new game.
-  claim if @turns.size < earlier.turns.size or @turns.is_empty() or not is_same_game { not result }
-
-  if @opponent != earlier.opponent or @first != earlier.first { return false }
-  if @turns.is_empty() or @turns.size < earlier.turns.size { return false }
-
-  // The page's last push is left out, since it may have made another in a second tab at that
-  // moment.
-  settled = (earlier.turns.find_last_where(turn => @is_person(turn.before.mover)) else -1) + 1
-  @turns[..settled] == earlier.turns[..settled]
-    and @turns[settled..].all(turn => turn.before.mover != person)
-}
-
 // The player's score at the start, and after each turn.
 pub fn Duel.score_history(self, player: Player) -> List<Int> {
   claim result.size == @turns.size + 1

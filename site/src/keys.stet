@@ -4,7 +4,7 @@ import ./aim
 import ./pieces { BallSize, Column, Hand, column_count }
 import ./session
 
-pub type Action = step(Int) | size(BallSize) | hand(Hand) | pry | put_down | hint | undo
+pub type Action = step(Int) | size(BallSize) | hand(Hand) | pry | stop_aiming | hint | undo
 
 pub const commands: List<Command<Action>> = [
   Command { id: :step(-1), label: "Aim left", keys: "left" },
@@ -16,7 +16,7 @@ pub const commands: List<Command<Action>> = [
   Command { id: :hand(1), label: "Hand B", keys: "b" },
   Command { id: :hand(2), label: "Hand C", keys: "c" },
   Command { id: :pry, label: "Pry on or off", keys: "p" },
-  Command { id: :put_down, label: "Stop aiming", keys: "escape" },
+  Command { id: :stop_aiming, label: "Stop aiming", keys: "escape" },
   Command { id: :hint, label: "Hint", keys: "h" },
   Command { id: :undo, label: "Undo", keys: "u" },
 ]
@@ -33,7 +33,7 @@ pub fn handle(event: KeyEvent) {
     :size(size) => aim.pick_size(size)
     :hand(hand) => aim.pick_hand(hand)
     :pry => aim.switch_pry()
-    :put_down => aim.put_down()
+    :stop_aiming => aim.stop_aiming_and_unpick_hand()
     :hint => aim.hint()
     :undo => session.undo()
   }

@@ -5,6 +5,7 @@ import ./beats { Beat, beats_of, reach_for }
 import ./duel { Duel }
 import ./game { Turn }
 import ./opponent { Opponent }
+import ./picks
 import ./pieces { Player }
 import ./pool { Move }
 import ./saving
@@ -35,7 +36,7 @@ tested claim if aim.forecast is some(turn) { turn.before == @current.position }
 pub fn start(rival: Opponent, first: Player) {
   if not change_to(Duel(rival, first)) { return }
   cut_to_current()
-  aim.forget_picks()
+  picks.after_new_game()
 }
 
 pub fn undo() {
@@ -44,7 +45,7 @@ pub fn undo() {
   earlier.take_back()
   if not change_to(earlier) { return }
   cut_to_current()
-  for player in Player.all { aim.clear_pick(player) }
+  picks.after_undo()
 }
 
 pub fn play(move: Move) {
@@ -61,10 +62,7 @@ fn change_to(next: Duel) -> Bool {
 }
 
 pub fn follow_other_tab() {
-  for player in Player.all {
-    if not @current.keeps_pick(player, @last_seen) { aim.clear_pick(player) }
-  }
-
+  picks.after_change_in_other_tab(@last_seen, @current)
   (@is_following, @last_seen) = (true, @current)
   cut_to_current()
 }
@@ -73,7 +71,7 @@ pub fn follow_other_tab() {
 fn cut_to_current() {
   show.stop()
   @playback = none
-  aim.look_away()
+  aim.stop_aiming()
 }
 
 action show(turn: Turn) {

@@ -15,7 +15,12 @@ view ColumnButton(column: Column) {
   live pool = gauged_pool(column)
 
   fn press() {
-    if aim.column == column and not @only_looks { aim.commit() } else { aim.point_at(column) }
+    if aim.column == column and not @only_looks {
+      aim.push_as_foretold()
+    } else {
+      aim.point_at(column)
+    }
+
     @only_looks = false
   }
 

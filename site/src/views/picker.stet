@@ -22,7 +22,7 @@ pub view Picker() {
       <button disabled={not session.can_move} aria-busy={aim.hint.running} on.click={aim.hint()}>
         "Hint"
       </button>
-      <button class="primary" disabled={aim.forecast is none} on.click={aim.commit()}>
+      <button class="primary" disabled={aim.forecast is none} on.click={aim.push_as_foretold()}>
         "Push it"
       </button>
     </div>
