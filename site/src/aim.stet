@@ -6,6 +6,7 @@ import ./pool { Move }
 import ./session
 import ./sounds
 import ./story
+import ./thinking
 
 pub var column: Column? = none
 
@@ -109,10 +110,10 @@ pub fn push_as_foretold() {
 pub action hint() {
   skip if running
 
-  claim before session.move_of(thinker) { thinker == :lifeguard }
+  claim before thinking.move_of(thinker) { thinker == :lifeguard }
 
   if not session.can_move { return }
-  best = await session.move_of(:lifeguard) else return
+  best = await thinking.move_of(:lifeguard) else return
   picks.set(@player, Pick { size: best.size, hand: best.hand, pries: best.pries })
   focus_on(best.column)
 }

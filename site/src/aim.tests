@@ -164,7 +164,7 @@ test "whatever came before it, a press pushes just when its column's forecast wa
 
   wait(100ms)
   wait_for_calm(tab)
-  showing = if tab.is_enabled("Push it") { tab.texts(css(".push"))[0] } else { "" }
+  foreseen = if tab.is_enabled("Push it") { tab.texts(css(".push"))[0] } else { "" }
   made = saved_moves(tab).size
   var pressed = 2
   match each("mouse", "finger", "enter") {
@@ -177,8 +177,8 @@ test "whatever came before it, a press pushes just when its column's forecast wa
     }
   }
 
-  if showing.ends_with("into column {pressed}.") {
-    expect saved_moves(tab).size == made + 1 and tab.texts(css(".push")) == [showing]
+  if foreseen.ends_with("into column {pressed}.") {
+    expect saved_moves(tab).size == made + 1 and tab.texts(css(".push")) == [foreseen]
   } else {
     expect saved_moves(tab).size == made and tab.has_text(css(".push"), "into column {pressed}.")
   }

@@ -12,6 +12,7 @@ import ./layout { Extent }
 import ./pieces { Player }
 import ./scene { Scene }
 import ./session
+import ./showing
 
 pub fn paint(pen: Pen, extent: Extent, picture: Scene, time: F64) {
   garden.draw(pen, extent, time)
@@ -38,7 +39,7 @@ fn mood_of(player: Player) -> Mood {
   }
 
   if session.is_thinking and player == :plum { return :thinking }
-  playback = session.playback else return :calm
+  playback = showing.playback else return :calm
   beat = playback.beat
   match beat.kind {
     :reach | :push => :calm

@@ -4,14 +4,14 @@ import json { Json }
 import storage
 import ./duel { Duel }
 import ./opponent { Opponent }
+import ./other_tabs
 import ./pieces { Player }
 import ./pool { Move }
-import ./session
 
 data SavedDuel { opponent: Opponent = :paddler, first: Player = :coral, moves: List<Move> = [] }
 SavedDuel is Json
 
-live saved = storage.slot("duel", SavedDuel {}, on.outside_change: session.follow_other_tab())
+live saved = storage.slot("duel", SavedDuel {}, on.outside_change: other_tabs.follow())
 
 // The save is the only copy of the duel, so every tab has the same one.
 pub live latest = @saved.value.replayed()

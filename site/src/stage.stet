@@ -7,10 +7,11 @@ import ./layout { Extent, bottom_y, columns_width }
 import ./motion
 import ./painting { paint }
 import ./scene { Scene }
-import ./session { Playback }
+import ./session
+import ./showing { Playback }
 
 pub view Stage(children: view()) {
-  <div class="stage" aria-busy={session.is_thinking or session.playback is not none}>
+  <div class="stage" aria-busy={session.is_thinking or showing.playback is not none}>
     <canvas role="img" aria-label="The pool" on.mount={await animate(element)}></canvas>
     <div id="columns">children()</div>
   </div>
@@ -26,11 +27,11 @@ fn animate(canvas: HTMLCanvasElement) {
 
     // The picture chases its goal, which smooths over any jump, such as to a new game.
     goal = goal_picture(extent.seat_x())
-    eagerness = if session.playback?.beat.kind is none | some(:reach) { 11.0 } else { 24.0 }
+    eagerness = if showing.playback?.beat.kind is none | some(:reach) { 11.0 } else { 24.0 }
     share = if wants_stillness() { 1.0 } else { 1.0 - (eagerness * (last_time - time)).exp() }
     picture = (last_picture else goal).toward(goal, share)
     paint(pen, extent, picture, if wants_stillness() { 0.0 } else { time })
-    if session.playback is some(playback) { spray.draw(pen, playback.beat, progress_of(playback)) }
+    if showing.playback is some(playback) { spray.draw(pen, playback.beat, progress_of(playback)) }
     last_picture = picture
     last_time = time
   }
@@ -43,7 +44,7 @@ fn progress_of(playback: Playback) -> F64 {
 }
 
 fn goal_picture(seat_x: F64) -> Scene {
-  if session.playback is some(playback) {
+  if showing.playback is some(playback) {
     return motion.during(playback.turn, playback.beat, progress_of(playback), seat_x)
   }
 

@@ -3,6 +3,7 @@ import ../aim
 import ../game { Turn }
 import ../pieces { Player }
 import ../session
+import ../showing
 import ../story
 
 pub view Commentary() {
@@ -11,7 +12,7 @@ pub view Commentary() {
     aria-label="Commentary"
     aria-live="polite"
   >
-    if session.playback is some(playback) {
+    if showing.playback is some(playback) {
       <h2>"{session.position.mover.label} pushes"</h2>
       <Story turn={playback.turn}/>
     } else if aim.forecast is some(turn) {
