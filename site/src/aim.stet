@@ -1,5 +1,6 @@
 // The move that a person is putting together: a ball, a hand, a column and perhaps a pry.
 import ./game { Turn }
+import ./offer
 import ./picks { Pick }
 import ./pieces { BallSize, Column, Hand, Player }
 import ./pool { Move }
@@ -25,12 +26,7 @@ pub live size = if is_in_stock(@picked.size) {
   BallSize.all.first_where(is_in_stock) else @picked.size
 }
 
-live offered_hand = if @column is some(column) {
-  session.current.offered_hand(@size, column, @pries)
-} else {
-  session.current.spare_hand(none)
-}
-
+live offered_hand = offer.offered_hand(session.current, @size, @column, @pries)
 live hand = @picked.hand else @offered_hand
 pub live marked_hand: Hand? = if session.can_move { @hand } else { @picked.hand }
 

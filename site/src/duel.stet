@@ -1,7 +1,7 @@
 // A game together with the turns that led to it.
 import ./game { Game, Turn }
 import ./opponent { Opponent }
-import ./pieces { BallSize, Column, Hand, Player, all_hands }
+import ./pieces { Player }
 import ./pool { Move }
 import ./rulebook
 
@@ -162,102 +162,4 @@ pub fn Duel.score_history(self, player: Player) -> List<Int> {
   claim result[@turns.size] == rulebook.score(@position.pool, player)
 
   [0] + @turns.map(turn => turn.after.pool.score(player))
-}
-
-// The hand to push with when the mover hasn't picked one. That's their earliest free one. If all
-// three are holding, it's the one that leaves the best lead once the escapes are over, and of those
-// that tie, the one that has held on longest.
-pub fn Duel.offered_hand(self, size: BallSize, column: Column, pries: Bool) -> Hand {
-  spec pool = @position.pool
-  spec mover = @position.mover
-  spec offer = Move { size, hand: result, column, pries }
-
-  // It may make the push, unless no hand may.
-  claim if rulebook.allows_some_hand(pool, mover, offer) {
-    rulebook.allows(pool, mover, offer)
-  } else {
-    result == @spare_hand(column)
-  }
-
-  // Nobody lets go of a stack by default while they have a hand free.
-  claim is_earliest_free_if_any(@position, result)
-
-  // If all three are holding, no hand leaves a better lead, and none that leaves the same has held
-  // on longer.
-  claim if every hand: Hand { pool.held_by(mover, hand) is not none } {
-    every hand: Hand {
-      if lead_after(@position, Move { ..offer, hand }) is some(other) {
-        lead_after(@position, offer) is some(lead)
-          and lead >= other
-          and (lead > other or hand == result or has_held_longer(self, result, hand))
-      }
-    }
-  }
-
-  if @position.pool.holds_of(@position.mover).has(none) { return @spare_hand(column) }
-  leads = all_hands.filter_map(hand => {
-    turn = @position.play(Move { size, hand, column, pries }) catch _ { return none }
-    (hand, turn.after.lead(@position.mover))
-  })
-
-  leads.min_by(((hand, lead)) => (-lead, @busy_since(hand)))?.0 else @spare_hand(column)
-}
-
-// The mover's lead once the push and all of its escapes are over, or none if it's refused.
-spec fn lead_after(position: Game, move: Move) -> Int? {
-  if position.play(move) returns turn {
-    rulebook.lead(turn.after.pool, position.mover)
-  } else {
-    none
-  }
-}
-
-spec fn is_earliest_free_if_any(position: Game, offered: Hand) -> Bool {
-  every hand: Hand {
-    if position.pool.held_by(position.mover, hand) is none {
-      position.pool.held_by(position.mover, offered) is none and offered <= hand
-    }
-  }
-}
-
-// Whether the mover's `other` hand has pushed since `one` last did.
-spec fn has_held_longer(duel: Duel, one: Hand, other: Hand) -> Bool {
-  mover = duel.position.mover
-  any index, turn in duel.turns {
-    is_push_by(turn, mover, other)
-      and every later in index..duel.turns.size { not is_push_by(duel.turns[later], mover, one) }
-  }
-}
-
-spec fn is_push_by(turn: Turn, player: Player, hand: Hand) -> Bool {
-  turn.before.mover == player and turn.move.hand == hand
-}
-
-// The hand to offer when leads don't decide. That's the earliest free one, or else the one that has
-// held on longest, leaving out any that's holding the column itself.
-pub fn Duel.spare_hand(self, column: Column?) -> Hand {
-  // It's only on the column if all three are.
-  claim if column is not none and @position.pool.held_by(@position.mover, result) == column {
-    every hand in all_hands { @position.pool.held_by(@position.mover, hand) == column }
-  }
-
-  // Nobody lets go of a stack by default while they have a hand free.
-  claim is_earliest_free_if_any(@position, result)
-
-  holds = @position.pool.holds_of(@position.mover)
-  able = all_hands.filter(hand => column is none or holds[hand] != column)
-  able.min_by(hand => @busy_since(hand)) else 0
-}
-
-// The turn on which the mover's hand took hold, or -1 if it's free, which puts that first.
-fn Duel.busy_since(self, hand: Hand) -> Int {
-  claim if @position.pool.held_by(@position.mover, hand) is not none {
-    0 <= result < @turns.size and every index in result..@turns.size {
-      is_push_by(@turns[index], @position.mover, hand) == (index == result)
-    }
-  }
-
-  if @position.pool.held_by(@position.mover, hand) is none { return -1 }
-  @turns.find_last_where(turn => turn.before.mover == @position.mover and turn.move.hand == hand)
-    else panic("a hand takes hold only by pushing")
 }

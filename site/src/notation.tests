@@ -1,4 +1,5 @@
 // A short way to write moves and pools in tests.
+import ./duel { Duel }
 import ./game { Game }
 import ./pieces { Ball, BallSize, Column, Player }
 import ./pool { Move, Pool }
@@ -51,4 +52,11 @@ pub fn played(words: Str) -> Game {
   var position = Game(:coral)
   for next in moves(words) { position = position.play(next).after }
   position
+}
+
+// The same, as a duel between friends.
+pub fn duel_of(words: Str) -> Duel {
+  var duel = Duel(:friend, :coral)
+  for next in moves(words) { _ = duel.play(next) }
+  duel
 }

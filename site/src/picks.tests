@@ -7,6 +7,7 @@ import ./driving {
 }
 import ./duel { Duel }
 import ./notation { fragile, moves, usual }
+import ./offer { offered_hand }
 import ./opponent { Opponent }
 import ./pieces { BallSize, Hand, Player, letter_of }
 import ./saving { saved_moves, store_game }
@@ -246,5 +247,6 @@ fn Choice.shown(self, game: Duel) -> Marks {
     :small
   }
 
-  Marks { ball: size.label, hand: letter_of(@hand else game.spare_hand(none)), pries: @pries }
+  hand = @hand else offered_hand(game, size, none, @pries)
+  Marks { ball: size.label, hand: letter_of(hand), pries: @pries }
 }
