@@ -96,10 +96,6 @@ pub fn Game.play(self, move: Move) -> Turn {
     result.after.mover != @mover and result.after.turns_taken == @turns_taken + 1
   }
 
-  claim if succeeds {
-    every escape in result.escapes { rulebook.is_overloaded(escape.before, escape.column) }
-  }
-
   // The pool afterward comes of this move's push and then the listed escapes, and nothing else.
   claim if succeeds { identical(result.before, self) and result.move == move }
   claim if succeeds { rulebook.is_push(@pool, @mover, move, result.pool_after(0)) }

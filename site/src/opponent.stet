@@ -188,17 +188,22 @@ fn best_last_push(position: Game, ceiling: Int) -> Int {
   best
 }
 
-// Trying the likely moves first lets the search rule out the others sooner.
-fn greediest_first(position: Game, moves: [Move]) -> List<Turn> {
-  claim result.size == moves.size
-  claim every turn in result { moves.has(turn.move) }
-  claim every turn in result {
-    position.play(turn.move) returns again and identical(again, turn)
+// Whether these are the turns that the moves make from the position, in any order.
+spec fn are_turns_of(turns: [Turn], position: Game, moves: [Move]) -> Bool {
+  are_genuine = every turn in turns {
+    moves.has(turn.move) and position.play(turn.move) returns again and identical(again, turn)
   }
 
-  claim every move in moves {
-    any turn in result { turn.move == move }
+  is_complete = every move in moves {
+    any turn in turns { turn.move == move }
   }
+
+  turns.size == moves.size and are_genuine and is_complete
+}
+
+// Trying the likely moves first lets the search rule out the others sooner.
+fn greediest_first(position: Game, moves: [Move]) -> List<Turn> {
+  claim are_turns_of(result, position, moves)
 
   var ranked = moves.map(move => {
     turn = try_out(position, move)
@@ -210,16 +215,7 @@ fn greediest_first(position: Game, moves: [Move]) -> List<Turn> {
 }
 
 fn pries_last(position: Game, moves: [Move]) -> List<Turn> {
-  claim result.size == moves.size
-  claim every turn in result { moves.has(turn.move) }
-  claim every turn in result {
-    position.play(turn.move) returns again and identical(again, turn)
-  }
-
-  claim every move in moves {
-    any turn in result { turn.move == move }
-  }
-
+  claim are_turns_of(result, position, moves)
   claim every later in 0..result.size {
     every earlier in 0..later { result[later].move.pries or not result[earlier].move.pries }
   }

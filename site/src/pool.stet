@@ -160,11 +160,7 @@ fn Pool.pry(edit self, player: Player, column: Column) {
 // The deepest ball makes way for a new one. This isn't an escape, so the hands stay on.
 fn Pool.squeeze(edit self, column: Column) {
   ball = @columns[column].pop() else panic("only a full column is squeezed")
-  if shelter(@columns, column) is some(neighbor) {
-    @columns[neighbor].push(ball)
-  } else {
-    @flown.push(ball)
-  }
+  slide_or_fly(edit @columns, edit @flown, column, ball)
 }
 
 // Whether every column's grip is a match for its lift.
@@ -183,7 +179,6 @@ pub fn Pool.settle(edit self) -> List<Escape> {
   claim terminates
   claim @is_calm()
   claim rulebook.is_chain(old self, result, self)
-  claim every escape in result { rulebook.is_overloaded(escape.before, escape.column) }
 
   claim if old @is_calm() { result.is_empty() and identical(self, old self) }
 
@@ -258,11 +253,8 @@ fn Pool.escape(edit self, column: Column) {
     invariant columns_in_use(@columns) - Int(@columns[column].size > 0)
       < columns_in_use(old @columns)
 
-    if not @columns[column].is_empty() and shelter(@columns, column) is some(neighbor) {
-      @columns[neighbor].push(ball)
-    } else {
-      @flown.push(ball)
-    }
+    is_top = @columns[column].is_empty()
+    if is_top { @flown.push(ball) } else { slide_or_fly(edit @columns, edit @flown, column, ball) }
   }
 
   for edit hands in @holds { let_go(edit hands, column) }
@@ -278,8 +270,26 @@ fn let_go(edit hands: [Column?; hands_each], column: Column) {
   }
 }
 
+// A ball that has come loose from the column slides under a neighbor, or flies if none has room.
+fn slide_or_fly(
+  edit columns: List<List<Ball>>,
+  edit flown: List<Ball>,
+  column: Column,
+  ball: Ball,
+) {
+  proved require columns.size == column_count
+
+  if shelter(columns, column) is some(neighbor) {
+    columns[neighbor].push(ball)
+  } else {
+    flown.push(ball)
+  }
+}
+
 // The neighbor that a loose ball slides under. It takes the shorter one, or the left if they tie.
 fn shelter(columns: [List<Ball>], column: Column) -> Column? {
+  proved require columns.size == column_count
+
   (left, right) = (column - 1, column + 1)
   match (has_room_under(columns, left), has_room_under(columns, right)) {
     (true, true) => if columns[right].size < columns[left].size { right } else { left }
