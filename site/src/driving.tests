@@ -108,5 +108,5 @@ pub fn marks(word: Str) -> Marks {
 pub fn foretold(tab: BrowserTab) -> Text {
   hand = picker(tab).hand
   expect tab.is_enabled("Push it") and tab.has_text(css(".push"), "’s hand {hand} ")
-  "{hand} for {tab.texts(css(".swing b")).join(" and ")}"
+  "{hand} for {tab.texts(css(".commentary .swing b")).join(" and ")}"
 }

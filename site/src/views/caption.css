@@ -11,7 +11,6 @@
   margin: 0;
   padding: 0.25em 0.4em;
   border-radius: 0.6em;
-  background: var(--paper);
   box-shadow: 0 2px 0 rgb(23 50 77 / 0.25);
   font-size: 0.8rem;
   line-height: 1.2;
@@ -19,15 +18,11 @@
   translate: -50%;
 }
 
-.refusal { width: max-content; max-width: calc(100vw - 1rem); background: #fff0c2; }
+.caption:not(.objection) { background: var(--paper); }
+.objection { width: max-content; max-width: calc(100vw - 1rem); }
 
-.foretold { flex: 1; margin: 0; border-radius: 0.4em; color: var(--shade); background: var(--tint); white-space: nowrap; }
-
-small { width: 100%; color: inherit; font-size: 0.95em; }
-
-@media (hover: hover) {
-  small { display: none; }
-}
+.caption :global(.swing) { margin: 0; border-radius: 0.4em; }
+.caption :global(small) { width: 100%; color: inherit; font-size: 0.95em; }
 
 /* These are the short screens whose panels are below the pool, as in style.css. */
 @media (max-height: 52rem) and ((width < 46rem) or (orientation: portrait)) {

@@ -1,23 +1,13 @@
 h2 { display: flex; flex-wrap: wrap; justify-content: space-between; align-items: baseline; }
-h2 small { color: var(--ink); font-size: 0.78em; font-weight: 400; }
+h2 :global(small) { color: var(--ink); font-size: 0.78em; font-weight: 400; }
 
 .swings { display: flex; flex-wrap: wrap; gap: 0.3em; }
-
-.swing {
-  flex: 1;
-  padding: 0.3em 0.4em;
-  border-radius: 0.6em;
-  color: var(--shade);
-  background: var(--tint);
-  font-size: 0.92em;
-  text-align: center;
-  white-space: nowrap;
-}
+.swings :global(.swing) { padding: 0.3em 0.4em; border-radius: 0.6em; font-size: 0.92em; }
 
 .push, .rough, .holds, li { font-size: 0.9em; }
 .rough { padding-left: 0.5em; border-left: 0.3em solid #ff9ad5; font-weight: 700; }
 .holds { color: #0b7250; font-weight: 700; }
-.objection { padding: 0.5em 0.7em; border-radius: 0.6em; background: #fff0c2; }
+.commentary :global(.objection) { padding: 0.5em 0.7em; border-radius: 0.6em; }
 
 ol, ul { display: grid; gap: 0.45em; margin: 0; padding: 0 0 0 1.1em; }
 li { margin: 0; }
@@ -36,10 +26,6 @@ ol li::before {
   font-weight: 800;
   line-height: 1.5;
   text-align: center;
-}
-
-@media (hover: hover) {
-  .touch-only { display: none; }
 }
 
 @media (min-width: 46rem) and (orientation: landscape) {

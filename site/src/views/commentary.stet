@@ -1,10 +1,10 @@
 // The panel that says whose turn it is, what a move would do, and what the last one did.
 import ../aim
 import ../game { Turn }
-import ../pieces { Player }
 import ../session
 import ../showing
 import ../story
+import ./gist { Objection, Swings, TapAgain }
 
 pub view Commentary() {
   <section
@@ -16,7 +16,7 @@ pub view Commentary() {
       <h2>"{session.position.mover.label} pushes"</h2>
       <Story turn={playback.turn}/>
     } else if aim.forecast is some(turn) {
-      <h2>"Looking ahead" <small class="touch-only">"Tap the column again to push"</small></h2>
+      <h2>"Looking ahead" <TapAgain/></h2>
       <Story turn={turn}/>
     } else if session.position.is_over() and session.current.turns.last() is some(turn) {
       <h2>"The last push"</h2>
@@ -38,7 +38,7 @@ view Prompt() {
   if session.is_thinking {
     <p>"It follows every chain of escapes to its end."</p>
   } else if aim.objection is some(objection) {
-    <p class="objection">{objection}</p>
+    <Objection text={objection}/>
   } else if session.current.turns.last() is some(turn) {
     <p>"Choose a column. The last move:"</p>
     <Story turn={turn}/>
@@ -53,14 +53,7 @@ view Prompt() {
 }
 
 view Story(turn: Turn) {
-  <div class="swings">
-    for player in Player.all {
-      <p class="swing {player.name}">
-        "{player.label} {turn.before.pool.score(player)} → "
-        <b>"{turn.after.pool.score(player)}"</b>
-      </p>
-    }
-  </div>
+  <div class="swings"><Swings turn={turn}/></div>
   <p class="push">{story.push_text(turn)}</p>
   if story.pry_text(turn) is some(text) { <p class="rough">{text}</p> }
   if story.squeeze_text(turn) is some(text) { <p class="rough">{text}</p> }
