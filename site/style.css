@@ -109,7 +109,8 @@ canvas {
   height: calc(520 * var(--unit));
 }
 
-/* On a wide screen the picture fills the window, and the panels stand on each side of the pool. */
+/* On a wide screen the picture fills the window, and the panels stand on each side of the pool.
+   All that this changes is here, so that what counts as wide is said once. */
 @media (min-width: 46rem) and (orientation: landscape) {
   main { --unit: min((100vw - 2 * clamp(11.5rem, 21vw, 30rem)) / 720, max(100dvh - var(--top-height), 19rem) / 680); }
   .top { grid-template: "title scores tools" auto / 1fr auto 1fr; height: var(--top-height); }
@@ -128,6 +129,14 @@ canvas {
   }
 
   .stage { height: max(100dvh - var(--top-height), 19rem); }
+  .picker, .summary { right: var(--beside-pool); }
+  .commentary { left: var(--beside-pool); }
+
+  /* Each of these has two classes, to outrank its view's own sheet. */
+  .poolside .picker { grid-template: none / 100%; grid-auto-flow: row; }
+  .picker .actions { grid-area: auto; grid-template-columns: repeat(3, auto); }
+  .picker .pry { grid-column: 1 / -1; margin-bottom: 0.3em; }
+  .stage .caption { display: none; }
 }
 
 /* Forced colors have their own color for what's disabled, which can't be read if it's faded too. */

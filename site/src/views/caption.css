@@ -24,8 +24,8 @@
 .caption :global(.swing) { margin: 0; border-radius: 0.4em; }
 .caption :global(small) { width: 100%; color: inherit; font-size: 0.95em; }
 
-/* These are the short screens whose panels are below the pool, as in style.css. */
-@media (max-height: 52rem) and ((width < 46rem) or (orientation: portrait)) {
+/* It's for short screens. style.css hides it again on a wide one, where the commentary is in view. */
+@media (max-height: 52rem) {
   .caption { display: flex; }
 }
 

@@ -27,7 +27,3 @@ ol li::before {
   line-height: 1.5;
   text-align: center;
 }
-
-@media (min-width: 46rem) and (orientation: landscape) {
-  .commentary { left: var(--beside-pool); }
-}

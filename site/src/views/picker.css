@@ -1,3 +1,4 @@
+/* This is its layout below the pool. style.css has the one for a wide screen. */
 .picker {
   grid-template: auto auto auto / 1fr 1fr;
   grid-auto-flow: column;
@@ -72,12 +73,6 @@
 .track::before { content: ""; display: block; width: 0.85em; height: 0.85em; border-radius: 50%; background: white; }
 [aria-checked="true"] .track { background: var(--strong); }
 [aria-checked="true"] .track::before { margin-left: auto; }
-
-@media (min-width: 46rem) and (orientation: landscape) {
-  .picker { right: var(--beside-pool); grid-template: none / 100%; grid-auto-flow: row; }
-  .actions { grid-area: auto; grid-template-columns: repeat(3, auto); }
-  .pry { grid-column: 1 / -1; margin-bottom: 0.3em; }
-}
 
 /* A phone on its side has no room for the headings. */
 @media (min-width: 46rem) and (max-height: 32rem) {

@@ -33,7 +33,3 @@ svg { width: 100%; max-height: 11em; }
 line { stroke: #ecdfc8; }
 text { fill: var(--ink); font-size: 11px; }
 polyline { fill: none; stroke: var(--color); stroke-width: 3.5; stroke-linecap: round; stroke-linejoin: round; }
-
-@media (min-width: 46rem) and (orientation: landscape) {
-  .summary { right: var(--beside-pool); }
-}
