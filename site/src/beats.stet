@@ -12,6 +12,10 @@ pub table BeatKind | length: Duration {
   burst            | 1200ms
 }
 
+// A rough push begins with a plain one, which takes this share of it: about 700 of the 1550 ms. The
+// rest lets a pried hand and a squeezed ball get away.
+pub const share_of_push = 0.45
+
 pub data Beat { kind: BeatKind, column: Column, from: Pool, to: Pool }
 
 // A person has already carried the ball to its column while aiming, but the page has yet to.

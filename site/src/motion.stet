@@ -1,6 +1,6 @@
 // How the balls and hands move during a beat. `progress` runs from 0 to 1.
 import math { pi, tau }
-import ./beats { Beat }
+import ./beats { Beat, share_of_push }
 import ./game { Turn }
 import ./layout { Point, cell, column_x, floor_y, row_height }
 import ./scene { BallPose, HandPose, Scene, at_rest, place_of, side }
@@ -9,12 +9,9 @@ import ./story { Hop, squeezed_hop }
 // How far above its place in the water a ball waits to be pushed.
 const poise_height = 92.0
 
-// How much of a rough push's beat is the push itself.
-pub const share_of_push = 0.45
-
 pub fn during(turn: Turn, beat: Beat, progress: F64, seat_x: F64) -> Scene {
   match beat.kind {
-    :reach => pushing_roughly(turn, 0.0, seat_x)
+    :reach => poised(turn, seat_x)
     :push => pushing(turn, progress, seat_x)
     :rough_push => pushing_roughly(turn, progress, seat_x)
     :strain => straining(beat, progress, seat_x)
@@ -56,39 +53,58 @@ pub fn pinched(hop: Hop) -> BallPose {
   BallPose { ball: hop.ball, at: Point(column_x(hop.column) + across, floor_y - 2.0), scale: 0.6 }
 }
 
+// The page's ball is ready to go in, and the stage glides it there from its shelf. This is the
+// start of a rough push, since a plain one would show a pried hand and a squeezed ball as already
+// gone. If the turn has neither, the two are the same.
+fn poised(turn: Turn, seat_x: F64) -> Scene { pushing_roughly(turn, 0.0, seat_x) }
+
 fn pushing(turn: Turn, progress: F64, seat_x: F64) -> Scene {
   height = poise_height * (1.0 - ease(phase(progress, 0.25, 0.7)))
   lowering(turn, height, min(height, row_height), seat_x)
 }
 
-// As the new ball comes down, any pried hand is flicked away, and any squeezed ball pops out.
 fn pushing_roughly(turn: Turn, progress: F64, seat_x: F64) -> Scene {
   start = at_rest(turn.before.pool, seat_x)
-  var picture = pushing(turn, phase(progress, 0.0, share_of_push), seat_x)
-
-  flicked = phase(progress, 0.15, 0.7)
+  var picture = pushing(turn, push_within_rough(progress), seat_x)
   for index, from in start.hands {
-    if not is_pried(turn, from) { continue }
-    edit pose = picture.hands[index]
-    pose = thrown_off(from, pose, flicked, 55.0)
-    pose.angle += 2.0 * side(from.owner) * (flicked * pi).sin()
+    if is_pried(turn, from) {
+      picture.hands[index] = flicked_off(from, picture.hands[index], progress)
+    }
   }
 
   hop = squeezed_hop(turn) else return picture
-  away = phase(progress, share_of_push, 1.0)
   for index, from in start.balls {
-    if from.ball != hop.ball { continue }
-    edit pose = picture.balls[index]
-    pose = if progress < share_of_push {
-      from.toward(pinched(hop), ease(phase(progress, 0.17, 0.32)))
-    } else if hop.to is :deck(_) {
-      flying(pinched(hop), pose, away, force: 650.0)
-    } else {
-      bobbing_up(pinched(hop), pose, ease(away))
+    if from.ball == hop.ball {
+      picture.balls[index] = popping_out(hop, from, picture.balls[index], progress)
     }
   }
 
   picture
+}
+
+// How far the plain push has got, at this point of a rough one.
+pub fn push_within_rough(progress: F64) -> F64 { phase(progress, 0.0, share_of_push) }
+
+// A pried hand is flicked away as the new ball comes down.
+fn flicked_off(from: HandPose, to: HandPose, progress: F64) -> HandPose {
+  flicked = phase(progress, 0.15, 0.7)
+  var pose = thrown_off(from, to, flicked, 55.0)
+  pose.angle += 2.0 * side(from.owner) * (flicked * pi).sin()
+  pose
+}
+
+// A squeezed ball is pinched out at the floor during the push, and leaves once that's over.
+fn popping_out(hop: Hop, from: BallPose, to: BallPose, progress: F64) -> BallPose {
+  if progress < share_of_push {
+    return from.toward(pinched(hop), ease(phase(progress, 0.17, 0.32)))
+  }
+
+  away = phase(progress, share_of_push, 1.0)
+  if hop.to is :deck(_) {
+    flying(pinched(hop), to, away, force: 650.0)
+  } else {
+    bobbing_up(pinched(hop), to, ease(away))
+  }
 }
 
 // The finished push, with the new ball and its hand drawn back up by `height`, and the rest of the
@@ -99,7 +115,7 @@ fn lowering(turn: Turn, height: F64, column_height: F64, seat_x: F64) -> Scene {
   for edit pose in picture.balls {
     row = pushed.columns[turn.move.column].find(pose.ball) else continue
     pose.at.y -= if row == 0 { height } else { column_height }
-    if row == 0 { pose.squeeze = 1.0 - height / poise_height }
+    if row == 0 { pose.flattening = 1.0 - height / poise_height }
   }
 
   for edit pose in picture.hands {

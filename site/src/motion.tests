@@ -1,4 +1,4 @@
-import ./beats { beats_of, reach_for }
+import ./beats { BeatKind, beats_of, reach_for }
 import ./notation { move, played }
 
 // Coral abandons column 3, which overloads column 2.
@@ -27,6 +27,11 @@ test "halfway through a burst, the top ball is high in the air and the other is 
   heights =
     beat.from.columns[2].filter_map(ball => drawn.first_where(pose => pose.ball == ball)?.at.y)
   expect heights[0] < -150.0 and heights[1] > 60.0
+}
+
+test "the push within a rough push takes about as long as a plain one" {
+  within_rough = share_of_push * F64(BeatKind.rough_push.length.ms())
+  expect (within_rough - F64(BeatKind.push.length.ms())).abs() < 10.0
 }
 
 // Each push both pries and squeezes column 4. The ball flies, goes left or goes right.

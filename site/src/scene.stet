@@ -15,8 +15,14 @@ pub fn place_of(pool: Pool, ball: Ball) -> Place {
   if landed.find(ball) is some(order) { :deck(order) } else { :shelf }
 }
 
-// `squeeze` runs from 0 for a round ball to 1 for a ball that's pressed into a column.
-pub data BallPose { ball: Ball, at: Point, scale: F64 = 1.0, squeeze: F64 = 0.0, spin: F64 = 0.0 }
+// `flattening` runs from 0 for a round ball to 1 for a ball that's pressed into a column.
+pub data BallPose {
+  ball: Ball,
+  at: Point,
+  scale: F64 = 1.0,
+  flattening: F64 = 0.0,
+  spin: F64 = 0.0,
+}
 
 pub fn BallPose.is_near(self) -> Bool { @scale > 0.5 }
 
@@ -25,7 +31,7 @@ pub fn BallPose.toward(self, goal: BallPose, share: F64) -> BallPose {
     ball: @ball,
     at: @at.toward(goal.at, share),
     scale: mix(@scale, goal.scale, share),
-    squeeze: mix(@squeeze, goal.squeeze, share),
+    flattening: mix(@flattening, goal.flattening, share),
     spin: mix(@spin, goal.spin, share),
   }
 }
@@ -117,7 +123,7 @@ fn free_hand_pose(owner: Player, hand: Hand, seat_x: F64) -> HandPose {
 fn ball_pose(ball: Ball, place: Place, seat_x: F64) -> BallPose {
   height = radius(ball) * distant
   match place {
-    :water(column, row) => BallPose { ball, at: cell(column, row), squeeze: 1.0 }
+    :water(column, row) => BallPose { ball, at: cell(column, row), flattening: 1.0 }
     :deck(order) => {
       x = side(ball.owner) * (seat_x - 80.0) * (1.0 - F64(order) / 12.0)
       BallPose { ball, at: Point(x, -42.0 + 9.0 * F64(order % 2) - height), scale: distant }

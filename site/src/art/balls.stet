@@ -10,7 +10,7 @@ pub fn draw(pen: Pen, pose: BallPose) {
   size = radius(pose.ball)
 
   // A ball that's taller than its row bulges sideways.
-  bulge = pose.squeeze * max(1.0 - row_height / 2.0 / size, 0.0)
+  bulge = pose.flattening * max(1.0 - row_height / 2.0 / size, 0.0)
   pen.save()
   pen.translate(pose.at.x, pose.at.y)
   pen.scale(pose.scale * (1.0 + 0.8 * bulge), pose.scale * (1.0 - bulge))

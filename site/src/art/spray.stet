@@ -3,15 +3,18 @@ import browser
 import math { tau }
 import ../beats { Beat }
 import ../layout { Point, column_x, row_y }
-import ../motion { phase, share_of_push }
+import ../motion { phase, push_within_rough }
 import ./brush { Pen, disc, scatter, stroke }
+
+// How far through a plain push the ball hits the water.
+const splashdown = 0.45
 
 pub fn draw(pen: Pen, beat: Beat, progress: F64) {
   x = column_x(beat.column)
   depth = row_y(beat.from.columns[beat.column].size)
   match beat.kind {
-    :push => splash(pen, x, depth, phase(progress, 0.45, 1.0), 0)
-    :rough_push => splash(pen, x, depth, phase(progress / share_of_push, 0.45, 1.0), 0)
+    :push => splash(pen, x, depth, phase(progress, splashdown, 1.0), 0)
+    :rough_push => splash(pen, x, depth, phase(push_within_rough(progress), splashdown, 1.0), 0)
     :reach | :strain => return
     :burst =>
       splash(pen, x, depth, phase(progress, 0.08, 0.9), min(2 + beat.from.lift(beat.column), 11))
