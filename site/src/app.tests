@@ -1,6 +1,7 @@
 import test_tabs { css, wait }
 import ./canvas { painted }
 import ./driving { accounts, gauges, open_for_two, open_page, push, scores }
+import ./notation { move }
 
 with test_tabs
 
@@ -14,6 +15,25 @@ test "a push sinks the column, in the picture, the gauge and the scores" {
   expect scores(tab) == ["4", "2"]
   expect tab.texts(css(".round b")) == ["2"]
   expect tab.texts(css(".choice small")) == ["4 left", "4 left", "3 left", "on 2", "free", "free"]
+}
+
+test "the example in README.md runs as shown" {
+  set_time_limit(120s)
+  tab = open_for_two()
+  for (word, gauge, coral, plum) in [
+    ("3a4", "3 / 5", "1", "0"),
+    ("1a3", "1 / 5", "1", "1"),
+    ("3b4", "6 / 10", "3", "1"),
+    ("1b3", "2 / 10", "3", "3"),
+    ("1a7", "1 / 5", "4", "3"),
+  ] {
+    push(tab, word)
+    expect gauges(tab)[move(word).column] == gauge and scores(tab) == [coral, plum]
+  }
+
+  expect tab.texts(css(".commentary li"))
+    == ["Column 4 is overloaded, 6 to 5. 1 ball slides under column 3, 1 ball flies."]
+  expect painted(tab, 3) == [:plum, :plum, :coral]
 }
 
 test "every ball is accounted for after an eruption" {
