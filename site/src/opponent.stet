@@ -51,6 +51,8 @@ pub fn choose(position: Game, foresight: Int, seed: Int = 0) -> Move? {
   turns = pries_last(position, moves)
   for index, turn in turns {
     invariant -unbounded <= best_value <= widest_lead
+    invariant (best is none) == (index == 0)
+    invariant if best is none { best_value == -unbounded }
     invariant every tried in turns[..index] {
       every goal in best_value + 1..=unbounded { not secures(tried, foresight, goal) }
     }
